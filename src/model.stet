@@ -1,0 +1,216 @@
+// Checks a model's declarations, and resolves them into families of entities.
+import ./syntax { Name, Strategy }
+import ./values { Member, Primitive, Shape }
+
+pub data Field { name: Text, shape: Shape, is_unique: Bool, declared_by: Size }
+
+pub data Entity {
+  name: Text,
+  family: Size,
+  parent: Size?,
+  is_abstract: Bool,
+  // Inherited fields come first, so a field has the same position in every subtype.
+  fields: List<Field>,
+  // This entity and those below it, without the abstract ones. It's never empty.
+  concrete_types: List<Size> = [],
+}
+
+// An entity with no parent, and all of its subtypes. No two of a family's objects share a key.
+pub data Family { root: Size, strategy: Strategy, key_field: Size, key_type: Primitive }
+
+// An entity always comes after its parent.
+pub data Model { entities: List<Entity> = [], families: List<Family> = [] }
+
+pub fn Model.family_of(self, entity: Size) -> read Family { @families[@entities[entity].family] }
+
+// Returns whether `entity` is `ancestor` or one of its subtypes.
+pub fn Model.is_a(self, entity: Size, ancestor: Size) -> Bool {
+  var current = entity
+  while current != ancestor { current = @entities[current].parent else return false }
+  true
+}
+
+pub fn compile(source: Str) -> Model {
+  declared = syntax.parse(source)
+  check_type_names(declared)
+  entities = parents_first(declared.entities)
+  var scope = Scope {
+    entities: positions_by_name(entities),
+    value_types: Map.of(declared.value_types, value_type => (value_type.name.text, value_type)),
+  }
+
+  // A mistake in a value counts even if no entity uses it.
+  for value_type in declared.value_types { _ = scope.resolve_name(value_type.name) }
+
+  var model = Model {}
+  for entity in entities { model.add_entity(entity, edit scope) }
+  for at, entity in entities {
+    if model.entities[at].concrete_types.is_empty() {
+      fail entity.name.mistake("{entity.name.text} is abstract, and so are any subtypes it has")
+    }
+  }
+
+  model
+}
+
+table built_in(name: Str) -> Primitive? {
+  "int"  => :int
+  "bool" => :bool
+  "text" => :text
+  "date" => :date
+  else   => none
+}
+
+fn check_type_names(declared: syntax.Declarations) {
+  names = declared.entities.map(entity => entity.name)
+    + declared.value_types.map(value_type => value_type.name)
+  for name in names {
+    if built_in(name.text) is not none or name.text is "decimal" | "list" | "set" {
+      fail name.mistake("`{name.text}` is a built-in type")
+    }
+  }
+
+  check_distinct(names.sorted_by(name => name.offset))
+}
+
+fn check_distinct(names: [Name]) {
+  var seen = Set<Text>()
+  for name in names {
+    if seen.has(name.text) { fail name.mistake("`{name.text}` is declared twice") }
+    seen.add(name.text)
+  }
+}
+
+fn positions_by_name(entities: [syntax.Entity]) -> Map<Text, Int> {
+  var positions = Map<Text, Int>()
+  for at, entity in entities { positions[entity.name.text] = at }
+  positions
+}
+
+// Keeps the order of the declarations, except that a parent moves ahead of its first subtype.
+fn parents_first(entities: [syntax.Entity]) -> List<syntax.Entity> {
+  positions = positions_by_name(entities)
+  var order = Set<Int>()
+  for start in 0..entities.size {
+    var chain = Set<Int>(), at = start
+    while not order.has(at) {
+      chain.add(at)
+      parent = entities[at].parent else break
+      at = positions.get(parent.text) else fail parent.mistake("there's no entity `{parent.text}`")
+      if chain.has(at) { fail parent.mistake("{parent.text} is a subtype of itself") }
+    }
+
+    order.extend(chain.keys().reversed())
+  }
+
+  order.keys().map(at => entities[at])
+}
+
+// The model's type names, and the values whose fields are being resolved.
+type Scope {
+  entities: Map<Text, Int>,
+  value_types: Map<Text, syntax.ValueType>,
+  enclosing: Set<Text> = Set(),
+}
+
+fn Scope.resolve(edit self, written: syntax.Type, field: Name) -> Shape {
+  match written {
+    :named(name) => @resolve_name(name)
+    :decimal(precision) => :leaf(:primitive(:decimal(precision)))
+    :optional(inner) => :optional(@resolve(inner, field))
+    :collection(collection, item) => {
+      shape = @resolve(item, field)
+      if collection is :set and shape is not :leaf(_) {
+        fail field.mistake("a set can only hold plain values or entities, and not optional ones")
+      }
+
+      :collection(collection, shape)
+    }
+  }
+}
+
+fn Scope.resolve_name(edit self, name: Name) -> Shape {
+  if built_in(name.text) is some(primitive) { return :leaf(:primitive(primitive)) }
+  if @entities.get(name.text) is some(entity) { return :leaf(:reference(entity)) }
+  value_type = @value_types.get(name.text) else fail name.mistake("there's no type `{name.text}`")
+  if @enclosing.has(name.text) {
+    fail name.mistake("{name.text} contains itself, so it has to be an entity")
+  }
+
+  check_distinct(value_type.fields.map(field => field.name))
+  @enclosing.add(name.text)
+  var members = List<Member>()
+  for field in value_type.fields {
+    if field.role is not :plain {
+      fail field.name.mistake("only an entity's field can be `{field.role.name}`")
+    }
+
+    members.push(Member { name: field.name.text, shape: @resolve(field.field_type, field.name) })
+  }
+
+  _ = @enclosing.swap_remove(name.text)
+  :embedded(members)
+}
+
+fn Model.add_entity(edit self, declared: syntax.Entity, edit scope: Scope) {
+  id = @entities.size
+  parent: Size? = if declared.parent is some(name) { scope.entities.get(name.text) } else { none }
+  var fields: List<Field> = if parent is some(above) { @entities[above].fields } else { [] }
+  inherited = Set.of(fields.map(field => field.name))
+  check_distinct(declared.fields.map(field => field.name))
+  for field in declared.fields {
+    if inherited.has(field.name.text) {
+      fail field.name.mistake("`{field.name.text}` is already inherited")
+    }
+
+    fields.push(resolve_field(field, id, edit scope))
+  }
+
+  family = if parent is some(above) {
+    check_subtype(declared)
+    @entities[above].family
+  } else {
+    @families.push(new_family(declared, id, fields))
+    @families.size - 1
+  }
+
+  is_abstract = declared.is_abstract
+  @entities.push(Entity { name: declared.name.text, family, parent, is_abstract, fields })
+  var ancestor: Size? = if is_abstract { none } else { id }
+  while ancestor is some(above) {
+    @entities[above].concrete_types.push(id)
+    ancestor = @entities[above].parent
+  }
+}
+
+fn resolve_field(field: syntax.Field, entity: Size, edit scope: Scope) -> Field {
+  shape = scope.resolve(field.field_type, field.name)
+  is_unique = field.role is :unique
+  if is_unique and shape.unique_leaf() is none {
+    fail field.name.mistake("only a plain value, an entity or a list or set of them can be unique")
+  }
+
+  Field { name: field.name.text, shape, is_unique, declared_by: entity }
+}
+
+fn check_subtype(declared: syntax.Entity) {
+  if declared.strategy is not none {
+    fail declared.name.mistake("only the entity at the top of a family says how it's stored")
+  }
+
+  if declared.fields.first_where(field => field.role is :key) is some(key) {
+    fail key.name.mistake("a subtype inherits its key")
+  }
+}
+
+fn new_family(declared: syntax.Entity, root: Size, fields: [Field]) -> Family {
+  key_field = declared.fields.find_where(field => field.role is :key)
+    else fail declared.name.mistake("{declared.name.text} needs a key, such as `key id: int`")
+  if declared.fields[key_field + 1..].first_where(field => field.role is :key) is some(second) {
+    fail second.name.mistake("{declared.name.text} already has a key")
+  }
+
+  :leaf(:primitive(key_type)) = fields[key_field].shape
+    else fail declared.fields[key_field].name.mistake("a key is a plain value, and isn't optional")
+  Family { root, strategy: declared.strategy else :joined, key_field, key_type }
+}

@@ -1,0 +1,31 @@
+// The values that an object's fields hold, and the shapes that a model allows them.
+import ./syntax { Collection, Precision }
+
+pub type Primitive = int | bool | text | date | decimal(Precision)
+
+// What fits in one cell of a row. An entity is named by its position in the model.
+pub type Leaf = primitive(Primitive) | reference(Size)
+
+pub type Shape =
+  | leaf(Leaf)
+  | optional(Shape)
+  | embedded(List<Member>)
+  | collection(Collection, Shape)
+
+pub data Member { name: Text, shape: Shape }
+
+// Returns the leaf of a shape that's a leaf or an optional one.
+pub fn Shape.single_leaf(self) -> Leaf? {
+  match self {
+    :leaf(leaf) | :optional(:leaf(leaf)) => leaf
+    else => none
+  }
+}
+
+// Returns the leaf that a `unique` field mustn't repeat: its own, or its items'.
+pub fn Shape.unique_leaf(self) -> Leaf? {
+  match self {
+    :collection(_, item) | :optional(:collection(_, item)) => item.single_leaf()
+    else => @single_leaf()
+  }
+}

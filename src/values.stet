@@ -1,5 +1,6 @@
 // The values that an object's fields hold, and the shapes that a model allows them.
-import ./syntax { Collection, Precision }
+import time
+import ./syntax { Collection, Places, Precision }
 
 pub type Primitive = int | bool | text | date | decimal(Precision)
 
@@ -13,6 +14,16 @@ pub type Shape =
   | collection(Collection, Shape)
 
 pub data Member { name: Text, shape: Shape }
+
+pub type Scalar =
+  | int(Int)
+  | bool(Bool)
+  | text(Text)
+  | date(time.Date)
+  | decimal(units: Int, places: Places)
+
+// A reference is a scalar: the key of the object that it refers to.
+pub type Value = absent | scalar(Scalar) | embedded(List<Value>) | items(List<Value>)
 
 // Returns the leaf of a shape that's a leaf or an optional one.
 pub fn Shape.single_leaf(self) -> Leaf? {

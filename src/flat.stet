@@ -1,0 +1,204 @@
+// Flattens a field's value into the slots of one row, and reads it back.
+//
+// A slot is a cell, or the rows of a list. Every value of a shape takes the same slots:
+// - A leaf takes one cell, which is null if it's optional and absent.
+// - An embedded value takes its members' slots, one after another.
+// - A list takes one slot, which holds a row for each item.
+// - An optional embedded value or list has a flag ahead of its slots. Nulls alone couldn't tell an
+//   absent one from an empty one.
+import ./values { Member, Scalar, Shape, Value }
+
+pub type Slot = cell(Scalar?) | rows(List<List<Slot>>)
+
+// Reading a value's slots gives the same value: absent where it was absent, and with every list in
+// the same order.
+pub proof fn reads_back(shape: Shape, value: Value) {
+  claim if flatten(shape, value) returns slots {
+    if unflatten(shape, slots) returns rebuilt { rebuilt == value }
+  }
+}
+
+// An absent embedded value is never stored like one that's there, however empty that is.
+pub proof fn absent_is_distinct(members: List<Member>, fields: List<Value>) {
+  claim if flatten(:optional(:embedded(members)), :absent) returns absent {
+    if flatten(:optional(:embedded(members)), :embedded(fields)) returns present {
+      absent != present
+    }
+  }
+}
+
+// Panics if the value doesn't have this shape.
+pub fn flatten(shape: Shape, value: Value) -> List<Slot> {
+  claim result.size == width_of(shape)
+  claim holds(shape, result, value)
+
+  match shape {
+    :leaf(_) => {
+      :scalar(scalar) = value else panic("a leaf holds a scalar")
+      [:cell(scalar)]
+    }
+    :optional(inner) => {
+      is_present = value is not :absent
+      slots = if is_present { flatten(inner, value) } else { blank(inner) }
+      if inner is :leaf(_) { slots } else { [Slot.cell(:bool(is_present))] + slots }
+    }
+    :embedded(members) => {
+      :embedded(fields) = value else panic("an embedded value holds fields")
+      if fields.size != members.size { panic("an embedded value has a field for each member") }
+      var slots = List<Slot>()
+      for at, member in members {
+        invariant slots.size == offset_of(members, at)
+        invariant holds_fields(members, at, slots, fields)
+
+        slots.append(flatten(member.shape, fields[at]))
+      }
+
+      slots
+    }
+    :collection(_, item_shape) => {
+      :items(items) = value else panic("a collection holds items")
+      var rows = List<List<Slot>>()
+      for at, item in items {
+        invariant rows.size == at
+        invariant every i in 0..at { holds(item_shape, rows[i], items[i]) }
+
+        rows.push(flatten(item_shape, item))
+      }
+
+      [:rows(rows)]
+    }
+  }
+}
+
+// Returns none if the slots lack a value that the shape needs. What's in the slots of an absent
+// value is ignored.
+pub fn unflatten(shape: Shape, slots: [Slot]) -> Value? {
+  claim every value: Value {
+    if holds(shape, slots, value) { result == value }
+  }
+
+  match shape {
+    :leaf(_) => if slots is [:cell(some(scalar))] { :scalar(scalar) } else { none }
+    :optional(inner) if inner is :leaf(_) => if slots is [:cell(none)] {
+      :absent
+    } else {
+      unflatten(inner, slots)
+    }
+    :optional(inner) => {
+      [:cell(some(:bool(is_present))), ..] = slots else return none
+      if is_present { unflatten(inner, slots[1..]) } else { :absent }
+    }
+    :embedded(members) => {
+      var fields = List<Value>(), start = 0
+      for at, member in members {
+        invariant fields.size == at and start == offset_of(members, at)
+        invariant every value: Value {
+          if holds(shape, slots, value) and value is :embedded(all) { fields == all[..at] }
+        }
+
+        end = start + width(member.shape)
+        if end > slots.size { return none }
+        prove every value: Value {
+          if holds(shape, slots, value) and value is :embedded(all) {
+            holds(member.shape, slots[start..end], all[at])
+          }
+        }
+
+        fields.push(try unflatten(member.shape, slots[start..end]))
+        start = end
+      }
+
+      :embedded(fields)
+    }
+    :collection(_, item_shape) => {
+      [:rows(rows)] = slots else return none
+      var items = List<Value>()
+      for at, row in rows {
+        invariant items.size == at
+        invariant every value: Value {
+          if holds(shape, slots, value) and value is :items(all) { items == all[..at] }
+        }
+
+        items.push(try unflatten(item_shape, row))
+      }
+
+      :items(items)
+    }
+  }
+}
+
+// The slots of a value that isn't there.
+fn blank(shape: Shape) -> List<Slot> {
+  claim result.size == width_of(shape)
+  claim if shape is :leaf(_) { result is [:cell(none)] }
+
+  List.filled(width(shape), Slot.cell(none))
+}
+
+fn width(shape: Shape) -> Size {
+  claim result == width_of(shape)
+
+  match shape {
+    :leaf(_) | :optional(:leaf(_)) | :collection(_, _) => 1
+    :optional(inner) => 1 + width(inner)
+    :embedded(members) => {
+      var total: Size = 0
+      for at, member in members {
+        invariant total == offset_of(members, at)
+
+        total += width(member.shape)
+      }
+
+      total
+    }
+  }
+}
+
+spec fn width_of(shape: Shape) -> Int {
+  claim result >= 0
+
+  match shape {
+    :leaf(_) | :optional(:leaf(_)) | :collection(_, _) => 1
+    :optional(inner) => 1 + width_of(inner)
+    :embedded(members) => offset_of(members, members.size)
+  }
+}
+
+// How many slots the first `count` members take.
+spec fn offset_of(members: [Member], count: Int) -> Int {
+  claim result >= 0
+
+  if not (0 < count <= members.size) { return 0 }
+  offset_of(members, count - 1) + width_of(members[count - 1].shape)
+}
+
+// Whether these slots store this value.
+spec fn holds(shape: Shape, slots: [Slot], value: Value) -> Bool {
+  match shape {
+    :leaf(_) => value is :scalar(scalar) and slots is [:cell(some(stored))] and stored == scalar
+    :optional(inner) if inner is :leaf(_) => if value is :absent {
+      slots is [:cell(none)]
+    } else {
+      holds(inner, slots, value)
+    }
+    :optional(inner) => slots is [:cell(some(:bool(is_present))), ..]
+      and is_present == (value is not :absent)
+      and (value is :absent or holds(inner, slots[1..], value))
+    :embedded(members) => value is :embedded(fields)
+      and fields.size == members.size
+      and holds_fields(members, members.size, slots, fields)
+    :collection(_, item_shape) => value is :items(items)
+      and slots is [:rows(rows)]
+      and rows.size == items.size
+      and every i in 0..items.size { holds(item_shape, rows[i], items[i]) }
+  }
+}
+
+// Whether each of the first `count` fields is stored in its member's slots.
+spec fn holds_fields(members: [Member], count: Int, slots: [Slot], fields: [Value]) -> Bool {
+  count <= members.size and count <= fields.size and every i in 0..count {
+    start = offset_of(members, i)
+    end = start + width_of(members[i].shape)
+    end <= slots.size and holds(members[i].shape, slots[start..end], fields[i])
+  }
+}

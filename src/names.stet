@@ -1,0 +1,63 @@
+// Chooses SQL names for a model's names.
+
+// PostgreSQL silently cuts a longer name, which could make two names the same.
+const max_name_bytes = 63
+
+// The names that are in use among a schema's tables, or among one table's columns.
+pub type Names { pub readonly taken: Set<Text> = Set() }
+
+pub fn for_tables() -> Names { Names {} }
+
+// Every PostgreSQL table has these columns already.
+pub fn for_columns() -> Names {
+  Names {
+    taken: Set.of(["tableoid", "xmin", "cmin", "xmax", "cmax", "ctid"].map(name => "{name}")),
+  }
+}
+
+// Returns `wanted` if it's free and short enough. Otherwise it's cut, or gets _2, _3 and so on.
+pub fn Names.allocate(edit self, wanted: Str) -> Text {
+  // No name is given out twice, and none is long enough for PostgreSQL to cut it.
+  claim not (old @taken).has(result)
+  claim @taken.has(result) and @taken.has_all(old @taken)
+  claim result.size <= 63
+
+  var name: Text = wanted.first_bytes(max_name_bytes), number = 1
+  while @taken.has(name) {
+    invariant name.size <= max_name_bytes and number >= 1
+
+    number += 1
+    suffix = "_{number}"
+    name = wanted.first_bytes(max_name_bytes - suffix.size) + suffix
+  }
+
+  @taken.add(name)
+  name
+}
+
+// Turns "OrderLine" into "order_line", and "HTTPServer" into "http_server".
+pub fn snake_case(name: Str) -> Text {
+  var result = ""
+  for at, byte in name.bytes {
+    if at > 0 and byte is 'A'..='Z' {
+      previous = name[at - 1]
+      ends_initials = previous is 'A'..='Z' and name.get(at + 1) is some('a'..='z')
+      if previous is 'a'..='z' | '0'..='9' or ends_initials { result.push('_') }
+    }
+
+    result.push_char(Char(byte.lower_ascii()))
+  }
+
+  result
+}
+
+expect snake_case(each("OrderLine", "orderLine", "order_line", "Order_Line")) == "order_line"
+expect snake_case("HTTPServer2Go") == "http_server2_go"
+
+test "a name that's taken gets a number, even if it's only the same once it's cut" {
+  var names = for_columns()
+  expect names.allocate("city") == "city" and names.allocate("city") == "city_2"
+  expect names.allocate("city_2") == "city_2_2" and names.allocate("xmin") == "xmin_2"
+  expect names.allocate("a".repeat(70)) == "a".repeat(63)
+  expect names.allocate("a".repeat(71)) == "a".repeat(61) + "_2"
+}

@@ -1,0 +1,40 @@
+// Flat tables, their keys and their constraints. Tables and columns are named by their positions.
+import ./order
+import ./values { Primitive }
+
+// `origin` says what the column holds, in the model's words.
+pub data Column { name: Text, kind: Primitive, is_required: Bool, origin: Text }
+
+// Something that's true or false of a row, and never null.
+pub type Condition = is_one_of(Size, List<Text>) | is_true(Size) | is_filled(Size)
+
+pub type Check =
+  | filled_exactly_when(Size, Condition)
+  | filled_only_when(Size, Condition)
+  | one_of(Size, List<Text>)
+  | not_negative(Size)
+
+// If `is_owner`, the row is a part of the one that it refers to, and is deleted with it.
+pub data ForeignKey {
+  columns: List<Size>,
+  target: Size,
+  target_columns: List<Size>,
+  is_owner: Bool,
+}
+
+// The primary key is always a table's first `key_size` columns.
+pub data Table {
+  name: Text,
+  purpose: Text,
+  columns: List<Column> = [],
+  key_size: Size = 1,
+  unique_keys: List<List<Size>> = [],
+  checks: List<Check> = [],
+  foreign_keys: List<ForeignKey> = [],
+}
+
+pub fn Table.primary_key(self) -> List<Size> { List.filled_by(@key_size, column => column) }
+
+pub fn creation_plan(tables: [Table]) -> order.Plan {
+  order.plan(tables.map(table => table.foreign_keys.map(key => Int(key.target))))
+}

@@ -1,0 +1,141 @@
+// Writes tables as PostgreSQL statements.
+import ./names
+import ./order { Timing }
+import ./schema { Check, Column, Condition, ForeignKey, Table }
+import ./values { Primitive }
+
+pub fn definitions(tables: [Table]) -> Text {
+  plan = schema.creation_plan(tables)
+
+  // A key's index shares its name with the tables. If PostgreSQL chose it, it could take the name
+  // of a table that's still to come.
+  var taken = names.for_tables()
+  for table in tables { _ = taken.allocate(table.name) }
+
+  var statements = List<Text>(), late_keys = List<Text>()
+  for at in plan.order {
+    table = tables[at]
+    var constraints = own_constraints(table, edit taken)
+    for key in table.foreign_keys {
+      timing = plan.timing(at, key.target)
+      clause = foreign_key(table, key, tables[key.target], timing)
+      match timing {
+        :with_table | :to_itself => constraints.push(clause)
+        :afterwards => late_keys.push("ALTER TABLE {quoted(table.name)} ADD {clause};\n")
+      }
+    }
+
+    statements.push(create_table(table, constraints))
+  }
+
+  if not late_keys.is_empty() {
+    statements.push(
+      "-- These tables refer to each other, so their keys are added last.\n" + late_keys.join("")
+    )
+  }
+
+  statements.join("\n")
+}
+
+fn create_table(table: Table, constraints: [Text]) -> Text {
+  var text = "-- {table.purpose}\nCREATE TABLE {quoted(table.name)} (\n"
+  for column in table.columns {
+    text.add("  {column_definition(column)},  -- {column.origin}\n")
+  }
+
+  text + "  " + constraints.join(",\n  ") + "\n);\n"
+}
+
+fn column_definition(column: Column) -> Text {
+  nullability = if column.is_required { " NOT NULL" } else { "" }
+  "{quoted(column.name)} {type_name(column.kind)}{nullability}"
+}
+
+fn type_name(kind: Primitive) -> Text {
+  match kind {
+    :int => "BIGINT"
+    :bool => "BOOLEAN"
+    :text => "TEXT"
+    :date => "DATE"
+    :decimal(precision) => "NUMERIC({precision.digits}, {precision.places})"
+  }
+}
+
+// The constraints that involve no other table.
+fn own_constraints(table: Table, edit taken: names.Names) -> List<Text> {
+  primary_name = quoted(taken.allocate("{table.name}_pkey"))
+  var constraints: List<Text> = [
+    "CONSTRAINT {primary_name} PRIMARY KEY {column_list(table, table.primary_key())}",
+  ]
+  for key in table.unique_keys {
+    name = taken.allocate("{table.name}_{table.columns[key[key.size - 1]].name}_key")
+    constraints.push("CONSTRAINT {quoted(name)} UNIQUE {column_list(table, key)}")
+  }
+
+  constraints + table.checks.map(check => "CHECK ({check_expression(table, check)})")
+}
+
+fn check_expression(table: Table, check: Check) -> Text {
+  match check {
+    :filled_exactly_when(column, condition) =>
+      "({column_name(table, column)} IS NOT NULL) = ({expression(table, condition)})"
+    :filled_only_when(column, condition) =>
+      "{column_name(table, column)} IS NULL OR {expression(table, condition)}"
+    :one_of(column, choices) => expression(table, :is_one_of(column, choices))
+    :not_negative(column) => "{column_name(table, column)} >= 0"
+  }
+}
+
+fn expression(table: Table, condition: Condition) -> Text {
+  match condition {
+    :is_one_of(column, choices) =>
+      "{column_name(table, column)} IN ({choices.map(choice => text_literal(choice)).join(", ")})"
+    :is_true(column) => "{column_name(table, column)} IS TRUE"
+    :is_filled(column) => "{column_name(table, column)} IS NOT NULL"
+  }
+}
+
+fn foreign_key(table: Table, key: ForeignKey, target: Table, timing: Timing) -> Text {
+  var clause = "FOREIGN KEY {column_list(table, key.columns)} "
+    + "REFERENCES {quoted(target.name)} {column_list(target, key.target_columns)}"
+  if key.is_owner { clause.add(" ON DELETE CASCADE") }
+
+  // Rows on a cycle can't be inserted in any order that suits every key.
+  if timing is not :with_table { clause.add(" DEFERRABLE INITIALLY DEFERRED") }
+  clause
+}
+
+fn column_list(table: Table, columns: [Size]) -> Text {
+  "({columns.map(column => column_name(table, column)).join(", ")})"
+}
+
+fn column_name(table: Table, column: Size) -> Text { quoted(table.columns[column].name) }
+
+// Any name may be a reserved word, such as "order". None can contain a quote.
+fn quoted(name: Str) -> Text { "\"{name}\"" }
+
+// A backslash in a plain literal depends on the server's settings, and a control character could
+// upset a terminal, so those are escaped in an E literal.
+fn text_literal(text: Str) -> Text {
+  var body = "", has_escapes = false
+  for char in text.chars {
+    if char == '\\' or char.is_unsafe_to_print() or Int(char) < 0x20 {
+      has_escapes = true
+      body.add(escaped(char))
+    } else if char == '\'' {
+      body.add("''")
+    } else {
+      body.push_char(char)
+    }
+  }
+
+  if has_escapes { "E'{body}'" } else { "'{body}'" }
+}
+
+fn escaped(char: Char) -> Text {
+  match char {
+    '\\' => `\\`
+    '\n' => `\n`
+    else => if Int(char) <= 0xffff { `\u` + Int(char).hex(4) } else { `\U` + Int(char).hex(8) }
+  }
+}

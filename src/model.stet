@@ -2,7 +2,8 @@
 import ./syntax { Name, Strategy }
 import ./values { Member, Primitive, Shape }
 
-pub data Field { name: Text, shape: Shape, is_unique: Bool, declared_by: Size }
+// `offset` is where the model's text declares it.
+pub data Field { name: Text, shape: Shape, is_unique: Bool, declared_by: Size, offset: Size }
 
 pub data Entity {
   name: Text,
@@ -22,6 +23,19 @@ pub data Family { root: Size, strategy: Strategy, key_field: Size, key_type: Pri
 pub data Model { entities: List<Entity> = [], families: List<Family> = [] }
 
 pub fn Model.family_of(self, entity: Size) -> read Family { @families[@entities[entity].family] }
+
+pub fn Model.key_of(self, entity: Size) -> read Field {
+  @entities[entity].fields[@family_of(entity).key_field]
+}
+
+// Returns whether a row has to say which type its object is.
+pub fn Model.has_subtypes(self, entity: Size) -> Bool {
+  @entities[@family_of(entity).root].concrete_types.size > 1
+}
+
+pub fn Model.names_of(self, entities: [Size]) -> List<Text> {
+  entities.map(entity => @entities[entity].name)
+}
 
 // Returns whether `entity` is `ancestor` or one of its subtypes.
 pub fn Model.is_a(self, entity: Size, ancestor: Size) -> Bool {
@@ -190,7 +204,7 @@ fn resolve_field(field: syntax.Field, entity: Size, edit scope: Scope) -> Field 
     fail field.name.mistake("only a plain value, an entity or a list or set of them can be unique")
   }
 
-  Field { name: field.name.text, shape, is_unique, declared_by: entity }
+  Field { name: field.name.text, shape, is_unique, declared_by: entity, offset: field.name.offset }
 }
 
 fn check_subtype(declared: syntax.Entity) {

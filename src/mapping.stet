@@ -116,7 +116,7 @@ fn Builder.add_entity_table(edit self, planned: EntityTable) {
     :family => "Each {entity}, whatever its subtype."
     :part if planned.parent is none => "Each {entity}."
     :part => "What {entity} adds to its parent."
-    :whole => "Each {entity} that's of no further subtype."
+    :whole => "Each object whose type is exactly {entity}."
     :keys => "The key of each {entity}, whichever table has the rest."
   }
 
@@ -189,12 +189,10 @@ fn Builder.add_shape(edit self, shape: Shape, spot: Spot) -> List<Home> {
       prefix = if spot.name.is_empty() { "" } else { "{spot.name}_" }
       var homes = List<Home>()
       for member in members {
-        name = prefix + snake_case(member.name)
-        homes.append(@add_shape(member.shape, Spot {
-          ..spot,
-          name,
-          origin: "{spot.origin}.{member.name}",
-        }))
+        var member_spot = copy spot
+        member_spot.name = prefix + snake_case(member.name)
+        member_spot.origin.add(".{member.name}")
+        homes.append(@add_shape(member.shape, member_spot))
       }
 
       homes

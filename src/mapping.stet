@@ -223,12 +223,8 @@ fn Builder.add_cell(edit self, name: Str, kind: Primitive, spot: Spot, is_option
 }
 
 fn Builder.add_leaf(edit self, leaf: Leaf, spot: Spot, is_optional: Bool) -> Home {
-  (name, kind) = match leaf {
-    :primitive(primitive) => (spot.name_or("value"), primitive)
-    :reference(entity) => (@reference_name(entity, spot), @model.family_of(entity).key_type)
-  }
-
-  column = @add_cell(name, kind, spot, is_optional)
+  name = if leaf is :reference(to) { @reference_name(to, spot) } else { spot.name_or("value") }
+  column = @add_cell(name, @model.stored_type(leaf), spot, is_optional)
   if spot.is_unique { @drafts[spot.table].table.unique_keys.push([column]) }
   :reference(entity) = leaf else return :column(column)
 

@@ -1,6 +1,6 @@
 // Checks a model's declarations, and resolves them into families of entities.
 import ./syntax { Name, Strategy }
-import ./values { Member, Primitive, Shape }
+import ./values { Leaf, Member, Primitive, Shape }
 
 // `offset` is where the model's text declares it.
 pub data Field { name: Text, shape: Shape, is_unique: Bool, declared_by: Size, offset: Size }
@@ -26,6 +26,14 @@ pub fn Model.family_of(self, entity: Size) -> read Family { @families[@entities[
 
 pub fn Model.key_of(self, entity: Size) -> read Field {
   @entities[entity].fields[@family_of(entity).key_field]
+}
+
+// A reference is stored as the key of its object.
+pub fn Model.stored_type(self, leaf: Leaf) -> Primitive {
+  match leaf {
+    :primitive(primitive) => primitive
+    :reference(entity) => @family_of(entity).key_type
+  }
 }
 
 // Returns whether a row has to say which type its object is.

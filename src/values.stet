@@ -1,4 +1,5 @@
 // The values that an object's fields hold, and the shapes that a model allows them.
+import json
 import time
 import ./syntax { Collection, Places, Precision }
 
@@ -24,6 +25,35 @@ pub type Scalar =
 
 // A reference is a scalar: the key of the object that it refers to.
 pub type Value = absent | scalar(Scalar) | embedded(List<Value>) | items(List<Value>)
+
+// Something wrong with the sample objects, or with their rows.
+pub data Problem { message: Text }
+
+// Returns the scalar as JSON, which is also how messages show it.
+pub fn Scalar.json(self) -> Text {
+  match self {
+    :int(number) => "{number}"
+    :bool(flag) => "{flag}"
+    :text(text) => json.quote(text)
+    :date(date) => "\"{date}\""
+    :decimal(units, 0) => "{units}"
+    :decimal(units, places) => {
+      digits = units.abs().zero_pad(places + 1)
+      point = digits.size - places
+      "{if units < 0 { "-" } else { "" }}{digits[..point]}.{digits[point..]}"
+    }
+  }
+}
+
+// Orders scalars of one type.
+pub fn Scalar.sort_key(self) -> (Int, Str) {
+  match self {
+    :int(number) | :decimal(number, _) => (number, "")
+    :bool(flag) => (if flag { 1 } else { 0 }, "")
+    :text(text) => (0, text)
+    :date(date) => (date.day_number(), "")
+  }
+}
 
 // Returns the leaf of a shape that's a leaf or an optional one.
 pub fn Shape.single_leaf(self) -> Leaf? {

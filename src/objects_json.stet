@@ -1,0 +1,89 @@
+// Reads and writes sample objects, as a JSON array in which each object names its "$type".
+import json
+import ./documents { problem }
+import ./model { Model }
+import ./samples { Object, Samples }
+import ./values { Leaf, Primitive, Scalar, Shape, Value }
+
+// No field's name can have a dollar sign.
+const type_member = "$type"
+
+pub fn read(model: Model, source: [u8]) -> Samples {
+  objects = documents.parse(source, root => root.items().map(node => read_object(model, node)))
+  samples.of(model, objects)
+}
+
+fn read_object(model: Model, node: json.Node) -> Object {
+  type_node = node.at(type_member)
+  name = type_node.text()
+  entity = model.entities.find_where(entity => entity.name == name)
+    else fail problem(type_node, "there's no entity {json.quote(name)}")
+  if model.entities[entity].is_abstract { fail problem(type_node, "{name} is abstract") }
+
+  fields = model.entities[entity].fields
+  documents.check_names(node, fields.map(field => field.name[..]) + [type_member])
+  Object {
+    entity,
+    fields: fields.map(field => read_value(model, field.shape, node.at(field.name))),
+  }
+}
+
+fn read_value(model: Model, shape: Shape, node: json.Node) -> Value
+    fails json.Error | values.Problem {
+  match shape {
+    :leaf(leaf) => :scalar(documents.read_scalar(node, model.stored_type(leaf)))
+    :optional(inner) => if node.has_value() { read_value(model, inner, node) } else { :absent }
+    :embedded(members) => {
+      documents.check_names(node, members.map(member => member.name[..]))
+      :embedded(members.map(member => read_value(model, member.shape, node.at(member.name))))
+    }
+    :collection(:list, item) => :items(node.items().map(each => read_value(model, item, each)))
+    :collection(:set, item) => {
+      :leaf(leaf) = item else panic("a set holds leaves")
+      :items(read_set(node, model.stored_type(leaf)))
+    }
+  }
+}
+
+// A set is kept sorted, so that equal sets are equal values.
+fn read_set(node: json.Node, kind: Primitive) -> List<Value> {
+  var members = Set<Scalar>()
+  for item in node.items() {
+    scalar = documents.read_scalar(item, kind)
+    if members.has(scalar) { fail problem(item, "{scalar.json()} is already in this set") }
+    members.add(scalar)
+  }
+
+  members.keys().sorted_by(scalar => scalar.sort_key()).map(scalar => Value.scalar(scalar))
+}
+
+pub fn write(model: Model, objects: [Object]) -> Text {
+  documents.block("[", objects.map(object => write_object(model, object)), "]") + "\n"
+}
+
+pub fn write_object(model: Model, object: Object) -> Text {
+  entity = model.entities[object.entity]
+  var members: List<(Text, Text)> = [(type_member, json.quote(entity.name))]
+  for at, field in entity.fields {
+    members.push((field.name, write_value(field.shape, object.fields[at])))
+  }
+
+  documents.object_line(members)
+}
+
+fn write_value(shape: Shape, value: Value) -> Text {
+  match (shape, value) {
+    (_, :absent) => "null"
+    (_, :scalar(scalar)) => scalar.json()
+    (:optional(inner), _) => write_value(inner, value)
+    (:embedded(members), :embedded(fields)) => documents.object_line(
+      List.filled_by(
+        members.size,
+        at => (members[at].name, write_value(members[at].shape, fields[at])),
+      )
+    )
+    (:collection(_, item_shape), :items(items)) =>
+      "[{items.map(item => write_value(item_shape, item)).join(", ")}]"
+    else => panic("a value has its field's shape")
+  }
+}

@@ -1,0 +1,66 @@
+const zoo = `
+  value Tag { note: text? }
+  abstract entity Pet { key id: int, unique chip: int?, tag: Tag? }
+  entity Cat extends Pet { born: date?, price: decimal(4, 2)?, toys: set<text>? }
+  entity Dog extends Pet { unique chases: list<Cat>? }
+  `
+
+// Returns the objects as they're written back, or else why they're refused.
+fn reread(objects: Str) -> Text {
+  of_model = model.compile(zoo) catch _ { panic("the model is valid") }
+  found = read(of_model, "[{objects}]") catch refusal { return refusal.message }
+  found.objects.map(object => write_object(of_model, object)).join("\n")
+}
+
+fn cat(members: Str) -> Text { reread(`{"$type": "Cat", "id": 1, ` + members + "}") }
+
+test "objects are put in order of their keys, and so are a set's items" {
+  expect reread(
+    `{"$type": "Dog", "id": 10, "tag": {}}, {"$type": "Cat", "id": 9, "toys": ["b", "a"]}`
+  ) == `
+    {"$type": "Cat", "id": 9, "chip": null, "tag": null, "born": null, "price": null, "toys": ["a", "b"]}
+    {"$type": "Dog", "id": 10, "chip": null, "tag": {"note": null}, "chases": null}
+    `
+}
+
+test "a decimal is exact or refused" {
+  expect cat(`"price": -0.5`).contains(`"price": -0.50,`)
+  expect cat(`"price": 9.999e1`).contains(`"price": 99.99,`)
+  expect cat(`"price": 100`)
+    == "[0].price: must be a number from -99.99 to 99.99, with at most 2 decimal places"
+  expect cat(`"price": 0.001`)
+    == "[0].price: must be a number from -99.99 to 99.99, with at most 2 decimal places"
+}
+
+test "a value that a column would change is refused" {
+  expect cat(`"chip": 1.5`) == "[0].chip: must be a whole number"
+  expect cat(`"chip": 9223372036854775808`) == "[0].chip: must be a whole number"
+  expect cat(
+    `"born": "` + each("2027-02-29", "0000-01-01", "2027-3-1", "2027-03-01T10:00:00Z") + `"`
+  ) == "[0].born: must be a date such as 2027-03-01, in the years 1 to 9999"
+  expect cat(`"toys": ["\u0000"]`) == "[0].toys[0]: has a NUL, which PostgreSQL can't store"
+  expect cat(`"toys": ["\ud83d"]`).starts_with("a string has half of a surrogate pair")
+  expect cat(`"toys": ["a", "a"]`) == `[0].toys[1]: "a" is already in this set`
+}
+
+test "an object has just its type's fields" {
+  expect cat(`"chases": []`) == "[0].chases: isn't allowed here"
+  expect cat(`"tag": {"notes": "x"}`) == "[0].tag.notes: isn't allowed here. Did you mean note?"
+  expect cat(`"tag": []`) == "[0].tag: must be an object"
+  expect cat(`"id": 2`) == "[0].id: is given twice"
+  expect reread("\n\n,").starts_with("line 3: ")
+  expect reread(`{"$type": "Cat"}`) == "[0].id: is needed"
+  expect reread(`{"$type": "Pet", "id": 1}`) == "[0].$type: Pet is abstract"
+  expect reread(`{"$type": "Cow", "id": 1}`) == "[0].$type: there's no entity \"Cow\""
+  expect reread(`3`) == "[0]: must be an object"
+}
+
+test "keys, references and unique fields are checked across the objects" {
+  with_dog = `{"$type": "Cat", "id": 1, "chip": 5}, {"$type": "Dog", `
+  expect reread(with_dog + `"id": 1}`) == "Dog 1: another Cat has this key"
+  expect reread(with_dog + `"id": 2, "chases": [3]}`) == "Dog 2: chases: there's no Cat 3"
+  expect reread(with_dog + `"id": 2, "chases": [2]}`) == "Dog 2: chases: Dog 2 is no Cat"
+  expect reread(with_dog + `"id": 2, "chip": 5}`) == "Dog 2: chip: it's unique, but 5 is used twice"
+  expect reread(with_dog + `"id": 2, "chases": [1, 1]}`)
+    == "Dog 2: chases: it's unique, but 1 is used twice"
+}

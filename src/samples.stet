@@ -1,0 +1,95 @@
+// A group of objects that's valid as a whole: keys are distinct, every reference leads to an object
+// of the right type, and nothing that's unique repeats.
+import ./model { Field, Model }
+import ./values { Problem, Scalar, Shape, Value }
+
+// `fields` has a value of the right shape for each of the entity's fields.
+pub data Object { entity: Size, fields: List<Value> }
+
+// The objects are in order of family and key, since rows have no order to keep another one in.
+pub type Samples {
+  pub readonly objects: List<Object>,
+  // The type of each object, by its family and its key.
+  types: Map<(Size, Scalar), Size>,
+}
+
+pub fn Object.key(self, model: Model) -> read Scalar {
+  :scalar(key) = @fields[model.family_of(@entity).key_field] else panic("a key is a scalar")
+  key
+}
+
+// Names the object for a message, as in `Book "b-1"`.
+pub fn Object.label(self, model: Model) -> Text {
+  "{model.entities[@entity].name} {@key(model).json()}"
+}
+
+pub fn Samples.type_of(self, family: Size, key: Scalar) -> Size? { @types.get((family, key)) }
+
+pub fn of(model: Model, take objects: List<Object>) -> Samples {
+  objects.sort_by(object => (model.entities[object.entity].family, object.key(model).sort_key()))
+  var types = Map<(Size, Scalar), Size>()
+  for object in objects {
+    identity: (Size, Scalar) = (model.entities[object.entity].family, object.key(model))
+    if types.get(identity) is some(other) {
+      fail Problem {
+        message: "{object.label(model)}: another {model.entities[other].name} has this key",
+      }
+    }
+
+    types[identity] = object.entity
+  }
+
+  samples = Samples { objects, types }
+  var unique_values = Set<(Size, Size, Scalar)>()
+  for object in samples.objects {
+    for position, field in model.entities[object.entity].fields {
+      value = object.fields[position]
+      {
+        samples.check_references(model, field.shape, value)
+        if field.is_unique { check_unique(field, position, value, edit unique_values) }
+      } catch problem {
+        fail Problem { message: "{object.label(model)}: {field.name}: {problem.message}" }
+      }
+    }
+  }
+
+  samples
+}
+
+fn Samples.check_references(self, model: Model, shape: Shape, value: Value) {
+  match (shape, value) {
+    (:leaf(:reference(wanted)), :scalar(key)) => {
+      name = model.entities[wanted].name
+      found = @type_of(model.entities[wanted].family, key)
+        else fail Problem { message: "there's no {name} {key.json()}" }
+      if not model.is_a(found, wanted) {
+        fail Problem { message: "{model.entities[found].name} {key.json()} is no {name}" }
+      }
+    }
+    (:optional(inner), _) => @check_references(model, inner, value)
+    (:embedded(members), :embedded(fields)) => for at, member in members {
+      @check_references(model, member.shape, fields[at])
+    }
+    (:collection(_, item_shape), :items(items)) => for item in items {
+      @check_references(model, item_shape, item)
+    }
+    else => {}  // It's absent, or a plain value.
+  }
+}
+
+// `seen` has the values of every unique field so far, each with its field's entity and position.
+fn check_unique(field: Field, position: Size, value: Value, edit seen: Set<(Size, Size, Scalar)>) {
+  match value {
+    :absent => {}
+    :scalar(scalar) => {
+      entry = (field.declared_by, position, scalar)
+      if seen.has(entry) {
+        fail Problem { message: "it's unique, but {scalar.json()} is used twice" }
+      }
+
+      seen.add(entry)
+    }
+    :items(items) => for item in items { check_unique(field, position, item, edit seen) }
+    :embedded(_) => panic("an embedded value can't be unique")
+  }
+}

@@ -4,14 +4,25 @@ import io
 import scan
 import system
 import ./mapping { Mapping }
+import ./objects_json
+import ./rows_json
+import ./samples { Samples }
+import ./split
 import ./sql
+import ./values { Problem }
 
 // Lowers a model of entities to tables, and takes sample objects there and back.
 data Options { command: Command }
 
 type Command =
-  | tables(model: cli.File)  // print the SQL that creates the model's tables
+  | tables(model: cli.File)                                 // print the SQL that creates the tables
+  | split(model: cli.File, objects: cli.FileOrDash, Split)  // print the objects' rows
 
+data Split {
+  sql: Bool,  // print INSERT statements, and not JSON
+}
+
+Split is cli.Cli
 Options is cli.Cli { command as "COMMAND" }
 
 table Cause   | exit_code: u8 {
@@ -36,9 +47,34 @@ fn read_model(file: cli.File) -> Mapping {
   }
 }
 
+// Has `read` make sense of a file or of standard input, and names it in any refusal.
+fn read_input<T: Owned>(file: cli.FileOrDash, read: fn([u8]) -> T fails Problem) -> T {
+  source = io.reader_or_stdin(file.path()).read_all() catch e {
+    fail Failure { cause: :unreadable, message: e.unquoted() }
+  }
+
+  read(source) catch problem {
+    name = if file.path() is some(path) { "{path}" } else { "standard input" }
+    fail Failure { cause: :refused, message: "{name}: {problem.message}" }
+  }
+}
+
+fn read_objects(mapped: Mapping, file: cli.FileOrDash) -> Samples {
+  read_input(file, source => objects_json.read(mapped.model, source))
+}
+
 fn run(command: Command) {
   output = match command {
     :tables(model) => sql.definitions(read_model(model).tables)
+    :split(model, objects, options) => {
+      mapped = read_model(model)
+      rows = split.into_rows(mapped, read_objects(mapped, objects))
+      if options.sql {
+        sql.inserts(mapped.tables, rows)
+      } else {
+        rows_json.write(mapped.tables, rows)
+      }
+    }
   }
 
   io.with_stdout(add => add(output)) catch e {

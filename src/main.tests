@@ -3,9 +3,16 @@ import server/scenarios { CommandResult, run_command, start_command, write_file 
 
 const shop_model: [u8] = embed "../examples/shop.model"
 const shop_sql: Str = embed "../examples/shop.sql"
+const shop_objects: [u8] = embed "../examples/shop.json"
+const shop_rows: Str = embed "../examples/shop.rows.json"
 
 fn with_tool(scene: fn()) {
-  scenarios.run(main, autostart: false, files: [("shop.model", shop_model)], scene)
+  scenarios.run(
+    main,
+    autostart: false,
+    files: [("shop.model", shop_model), ("shop.json", shop_objects)],
+    scene,
+  )
 }
 
 fn failed(exit_code: u8, message: Str) -> CommandResult {
@@ -23,6 +30,38 @@ test "a mistake in a model has its line and column" with scenarios {
     write_file("bad", "entity A \{\n  key id: number\n}")
     expect run_command("tables bad") == failed(1, "bad:2:11: there's no type `number`")
     expect run_command("tables gone") == failed(2, "gone: no such file or folder")
+  })
+}
+
+test "split prints the example's rows" with scenarios {
+  with_tool(() => {
+    expect run_command("split shop.model shop.json") == CommandResult { stdout: shop_rows }
+  })
+}
+
+test "split --sql inserts a row after those that it refers to" with scenarios {
+  with_tool(() => {
+    write_file(
+      "m",
+      `entity Pen { key id: int, ink: Ink, sold: date? } entity Ink { key name: text }`,
+    )
+    objects = `[{"$type": "Pen", "id": 1, "ink": "d'or"}, {"$type": "Ink", "name": "d'or"}]`
+    expect run_command("split m - --sql", input: objects).stdout == `
+      BEGIN;
+      INSERT INTO "ink" ("name") VALUES
+        ('d''or');
+      INSERT INTO "pen" ("id", "ink_name", "sold") VALUES
+        (1, 'd''or', NULL);
+      COMMIT;
+
+      `
+  })
+}
+
+test "an invalid object is refused, and no rows are printed" with scenarios {
+  with_tool(() => {
+    expect run_command("split shop.model -", input: `[{"$type": "Cash", "id": 1}]`)
+      == failed(1, "standard input: [0].amount: is needed")
   })
 }
 

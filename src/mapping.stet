@@ -36,6 +36,9 @@ pub data Mapping {
   stored: List<List<StoredField>>,
 }
 
+// How many of a list table's first columns are the key of the row that owns the item.
+pub fn Mapping.owner_key_size(self, list: ListTable) -> Size { @tables[list.table].key_size - 1 }
+
 pub fn compile(source: Str) -> Mapping {
   of_model = model.compile(source)
   var builder = Builder { model: of_model, layout: layout.of(of_model) }

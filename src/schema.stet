@@ -1,6 +1,6 @@
 // Flat tables, their keys and their constraints. Tables and columns are named by their positions.
 import ./order
-import ./values { Primitive }
+import ./values { Primitive, Scalar }
 
 // `origin` says what the column holds, in the model's words.
 pub data Column { name: Text, kind: Primitive, is_required: Bool, origin: Text }
@@ -32,6 +32,12 @@ pub data Table {
   checks: List<Check> = [],
   foreign_keys: List<ForeignKey> = [],
 }
+
+// A cell for each of a table's columns.
+pub type Row = List<Scalar?>
+
+// The rows of each of a schema's tables.
+pub type Database = List<List<Row>>
 
 pub fn Table.primary_key(self) -> List<Size> { List.filled_by(@key_size, column => column) }
 

@@ -1,8 +1,8 @@
-// Writes tables as PostgreSQL statements.
+// Writes tables and their rows as PostgreSQL statements.
 import ./names
 import ./order { Timing }
-import ./schema { Check, Column, Condition, ForeignKey, Table }
-import ./values { Primitive }
+import ./schema { Check, Column, Condition, Database, ForeignKey, Table }
+import ./values { Primitive, Scalar }
 
 pub fn definitions(tables: [Table]) -> Text {
   plan = schema.creation_plan(tables)
@@ -35,6 +35,21 @@ pub fn definitions(tables: [Table]) -> Text {
   }
 
   statements.join("\n")
+}
+
+// The rows go in the order that their tables were created, in one transaction, at whose end the
+// keys on cycles are checked.
+pub fn inserts(tables: [Table], rows: Database) -> Text {
+  var text = "BEGIN;\n"
+  for at in schema.creation_plan(tables).order {
+    if rows[at].is_empty() { continue }
+    table = tables[at]
+    columns = table.columns.map(column => quoted(column.name)).join(", ")
+    tuples = rows[at].map(row => "  ({row.map(cell => literal(cell)).join(", ")})")
+    text.add("INSERT INTO {quoted(table.name)} ({columns}) VALUES\n{tuples.join(",\n")};\n")
+  }
+
+  text + "COMMIT;\n"
 }
 
 fn create_table(table: Table, constraints: [Text]) -> Text {
@@ -113,6 +128,16 @@ fn column_name(table: Table, column: Size) -> Text { quoted(table.columns[column
 
 // Any name may be a reserved word, such as "order". None can contain a quote.
 fn quoted(name: Str) -> Text { "\"{name}\"" }
+
+fn literal(cell: Scalar?) -> Text {
+  scalar = cell else return "NULL"
+  match scalar {
+    :int(_) | :decimal(_, _) => scalar.json()
+    :bool(flag) => if flag { "TRUE" } else { "FALSE" }
+    :text(text) => text_literal(text)
+    :date(date) => "DATE '{date}'"
+  }
+}
 
 // A backslash in a plain literal depends on the server's settings, and a control character could
 // upset a terminal, so those are escaped in an E literal.

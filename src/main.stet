@@ -5,6 +5,7 @@ import scan
 import system
 import ./mapping { Mapping }
 import ./objects_json
+import ./rebuild
 import ./rows_json
 import ./samples { Samples }
 import ./split
@@ -17,6 +18,7 @@ data Options { command: Command }
 type Command =
   | tables(model: cli.File)                                 // print the SQL that creates the tables
   | split(model: cli.File, objects: cli.FileOrDash, Split)  // print the objects' rows
+  | rebuild(model: cli.File, rows: cli.FileOrDash)          // print the objects that the rows hold
 
 data Split {
   sql: Bool,  // print INSERT statements, and not JSON
@@ -63,6 +65,10 @@ fn read_objects(mapped: Mapping, file: cli.FileOrDash) -> Samples {
   read_input(file, source => objects_json.read(mapped.model, source))
 }
 
+fn read_rows(mapped: Mapping, file: cli.FileOrDash) -> Samples {
+  read_input(file, source => rebuild.from_rows(mapped, rows_json.read(mapped.tables, source)))
+}
+
 fn run(command: Command) {
   output = match command {
     :tables(model) => sql.definitions(read_model(model).tables)
@@ -74,6 +80,10 @@ fn run(command: Command) {
       } else {
         rows_json.write(mapped.tables, rows)
       }
+    }
+    :rebuild(model, rows) => {
+      mapped = read_model(model)
+      objects_json.write(mapped.model, read_rows(mapped, rows).objects)
     }
   }
 

@@ -65,6 +65,19 @@ test "an invalid object is refused, and no rows are printed" with scenarios {
   })
 }
 
+test "rebuild prints objects that split into the same rows" with scenarios {
+  with_tool(() => {
+    objects = run_command("rebuild shop.model -", input: shop_rows).stdout
+    expect objects.contains(`"name": "Brian", "address": {"street": null, "city": null}, "born"`)
+    expect objects.contains(`"name": "O'Neil & Co", "address": null, "contact": 1}`)
+    expect objects.contains(`"price": 24.50, "tags": ["design", "sql"], "authors": [2, 1]}`)
+    expect run_command("split shop.model -", input: objects).stdout == shop_rows
+    expect run_command("rebuild shop.model -", input: `{}`) == CommandResult { stdout: "[]\n" }
+    expect run_command("rebuild shop.model -", input: `{"carts": []}`)
+      == failed(1, "standard input: carts: isn't allowed here")
+  })
+}
+
 test "a reader that goes away ends the tool with 141" with scenarios {
   with_tool(() => {
     process = start_command("tables shop.model")

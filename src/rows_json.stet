@@ -1,8 +1,29 @@
-// Writes rows as a JSON object, which has an array of rows for each table.
+// Reads and writes rows, as a JSON object, which has an array of rows for each table.
 import json
 import ./documents
-import ./schema { Database, Table }
-import ./values { Scalar }
+import ./schema { Database, Row, Table }
+import ./values { Primitive, Scalar }
+
+// A table that's left out or null has no rows, and a column that's left out is null.
+pub fn read(tables: [Table], source: [u8]) -> Database {
+  documents.parse(source, root => {
+    documents.check_names(root, tables.map(table => table.name[..]))
+    tables.map(table => read_table(table, root.at(table.name)))
+  })
+}
+
+fn read_table(table: Table, node: json.Node) -> List<Row> {
+  if not node.has_value() { return [] }
+  names = table.columns.map(column => column.name[..])
+  node.items().map(row => {
+    documents.check_names(row, names)
+    table.columns.map(column => read_cell(row.at(column.name), column.kind))
+  })
+}
+
+fn read_cell(node: json.Node, kind: Primitive) -> Scalar? {
+  if node.has_value() { documents.read_scalar(node, kind) } else { none }
+}
 
 pub fn write(tables: [Table], rows: Database) -> Text {
   members = schema.creation_plan(tables).order.map(at => {

@@ -1,0 +1,124 @@
+// Rebuilds objects from rows, which may come in any order.
+import ./flat { Slot }
+import ./mapping { Home, ListTable, Mapping, StoredField, key_column, subtype_column }
+import ./rows_json
+import ./samples { Object, Samples }
+import ./schema { Database, Row, Table }
+import ./split
+import ./values { Problem, Scalar, Value }
+
+// Fails unless the rows are exactly those of some valid objects, so that nothing in them is lost.
+pub fn from_rows(mapped: Mapping, rows: Database) -> Samples {
+  indexes = List.filled_by(rows.size, table => index(mapped.tables[table], rows[table]))
+  reader = Reader { mapped, rows, indexes }
+  var objects = List<Object>()
+  for family in mapped.model.families {
+    table = mapped.layout.home_of[family.root]
+    for row in rows[table] { objects.push(reader.object(table, row)) }
+  }
+
+  rebuilt = samples.of(mapped.model, objects)
+  for table, expected in split.into_rows(mapped, rebuilt) { reader.check_rows_are(table, expected) }
+  rebuilt
+}
+
+// The positions of a table's rows, by their keys, and by all but the last column of their keys.
+// The second finds the items of a list, and has them in order.
+type Index { by_key: Map<Row, Size> = Map(), by_owner: Map<Row, List<Size>> = Map() }
+
+fn index(table: Table, rows: [Row]) -> Index {
+  var found = Index {}
+  last = table.key_size - 1
+  for at, row in rows {
+    for column, cell in row {
+      if cell is none and table.columns[column].is_required {
+        fail row_problem(table, row, "has no {table.columns[column].name}")
+      }
+    }
+
+    if found.by_key.has(row[..=last]) { fail row_problem(table, row, "is there twice") }
+    found.by_key[row[..=last]] = at
+    if last > 0 { found.by_owner.get_or_insert(row[..last], []).push(at) }
+  }
+
+  for _, edit items in found.by_owner {
+    items.sort_by(at => (rows[at][last] else panic("a key column is required")).sort_key())
+  }
+
+  found
+}
+
+fn row_problem(table: Table, row: [Scalar?], reason: Str) -> Problem {
+  key = rows_json.write_row(table, row[..table.key_size])
+  Problem { message: "{table.name}: the row {key} {reason}" }
+}
+
+type Reader { mapped: read Mapping, rows: read Database, indexes: List<Index> }
+
+// `top` is the object's row in the table that has all of its family.
+fn Reader.object(self, top_table: Size, top: Row) -> Object {
+  model = @mapped.model
+  entity = @entity_of(top_table, top)
+  var fields = List.filled(model.entities[entity].fields.size, Value.absent)
+  fields[model.family_of(entity).key_field] =
+    :scalar(top[key_column] else panic("a key column is required"))
+  for table in @mapped.layout.tables_of[entity] {
+    at = @indexes[table].by_key.get(top[..=key_column])
+      else fail row_problem(@mapped.tables[table], top, "is missing")
+    for stored in @mapped.stored[table] {
+      if model.is_a(entity, stored.placed.field.declared_by) {
+        fields[stored.placed.position] = @field(table, @rows[table][at], stored)
+      }
+    }
+  }
+
+  Object { entity, fields }
+}
+
+fn Reader.entity_of(self, table: Size, row: Row) -> Size {
+  types = @mapped.layout.tables[table].holds
+  if types is [only] { return only }
+  :text(name) = row[subtype_column] else panic("the subtype column is required text")
+  types.first_where(entity => @mapped.model.entities[entity].name == name)
+    else fail row_problem(@mapped.tables[table], row, "has an unknown subtype")
+}
+
+fn Reader.field(self, table: Size, row: Row, stored: StoredField) -> Value {
+  field = stored.placed.field
+  flat.unflatten(field.shape, @slots(row, stored.homes))
+    else fail row_problem(@mapped.tables[table], row, "has a null where {field.name} needs a value")
+}
+
+fn Reader.slots(self, row: Row, homes: [Home]) -> List<Slot> {
+  homes.map(home => match home {
+    :column(column) | :typed_reference(column, _, _) => Slot.cell(row[column])
+    :list_table(list) => Slot.rows(@item_slots(row, list))
+  })
+}
+
+fn Reader.item_slots(self, owner: Row, list: ListTable) -> List<List<Slot>> {
+  items = @indexes[list.table].by_owner.get(owner[..@mapped.owner_key_size(list)]) else return []
+  items.map(at => @slots(@rows[list.table][at], list.homes))
+}
+
+// This finds whatever reading passed over, such as a gap in a list, a row with no owner, or a cell
+// of a value that's absent.
+fn Reader.check_rows_are(self, at: Size, expected: [Row]) {
+  table = @mapped.tables[at]
+  var is_expected = List.filled(@rows[at].size, false)
+  for row in expected {
+    position =
+      @indexes[at].by_key.get(row[..table.key_size]) else fail row_problem(table, row, "is missing")
+    is_expected[position] = true
+    for column, cell in row {
+      if @rows[at][position][column] != cell {
+        name = table.columns[column].name
+        fail row_problem(table, row, "should have {rows_json.write_cell(cell)} in {name}")
+      }
+    }
+  }
+
+  if is_expected.find(false) is some(stray) {
+    fail row_problem(table, @rows[at][stray], "isn't part of any object")
+  }
+}

@@ -1,0 +1,55 @@
+const shop_model: Str = embed "../examples/shop.model"
+const shop_rows: Str = embed "../examples/shop.rows.json"
+
+// Returns why the example's rows are refused, once `from` in them is changed to `to`.
+fn refusal(from: Str, to: Str) -> Text {
+  mapped = mapping.compile(shop_model) catch _ { panic("the model is valid") }
+  if not shop_rows.contains(from) { panic("the rows have the text to change") }
+  _ = from_rows(mapped, rows_json.read(mapped.tables, shop_rows.replace(from, to))) catch problem {
+    return problem.message
+  }
+
+  "accepted"
+}
+
+test "a list's order comes from its positions, and not from the order of its rows" {
+  mapped = mapping.compile(`entity A { key id: int, xs: list<text> }`)
+  rows = rows_json.read(mapped.tables, `
+    {"a": [{"id": 1}], "a_xs": [
+      {"a_id": 1, "position": 1, "value": "a"}, {"a_id": 1, "position": 0, "value": "b"}]}
+    `)
+  expect from_rows(mapped, rows).objects[0].fields[1]
+    == :items([:scalar(:text("b")), :scalar(:text("a"))])
+}
+
+test "a row that's missing, repeated or left over is refused" {
+  cash = `{"id": 1, "subtype": "Cash", "amount": 10.00}`
+  expect refusal(cash, "") == `cash: the row {"id": 1} is missing`
+  expect refusal(cash, "{cash}, {cash}") == `cash: the row {"id": 1} is there twice`
+  expect refusal(cash, "{cash}, {cash.replace(": 1,", ": 2,")}")
+    == `cash: the row {"id": 2} isn't part of any object`
+  expect refusal(`"B-1", "position": 1`, `"B-1", "position": 2`)
+    == `product_authors: the row {"product_code": "B-1", "position": 1} is missing`
+  expect refusal(`"B-1", "position": 1`, `"V-1", "position": 0`)
+    == `product_authors: the row {"product_code": "V-1", "position": 0} isn't part of any object`
+}
+
+test "a cell that no object would put there is refused" {
+  expect refusal(`"Ada", "has_address": true`, `"Ada", "has_address": false`)
+    == `party: the row {"id": 1} should have null in address_street`
+  expect refusal(`"book_code_subtype": "Book"`, `"book_code_subtype": "Voucher"`)
+    == `product: the row {"code": "V-1"} should have "Book" in book_code_subtype`
+  expect refusal(`"name": "Ada", `, "") == `party: the row {"id": 1} has no name`
+  expect refusal(`"subtype": "Book"`, `"subtype": "Product"`)
+    == `product: the row {"code": "B-1"} has an unknown subtype`
+  expect refusal(`"employer_id": 3`, `"employer_id": 2`)
+    == "Person 1: employer: Person 2 is no Company"
+}
+
+test "a value that's there needs its fields" {
+  mapped = mapping.compile(`value Size { cm: int } entity A { key id: int, size: Size? }`)
+  expect from_rows(
+    mapped,
+    rows_json.read(mapped.tables, `{"a": [{"id": 1, "has_size": true}]}`),
+  ) fails Problem { message: `a: the row {"id": 1} has a null where size needs a value` }
+}

@@ -10,6 +10,7 @@ import ./rows_json
 import ./samples { Samples }
 import ./split
 import ./sql
+import ./trip
 import ./values { Problem }
 
 // Lowers a model of entities to tables, and takes sample objects there and back.
@@ -19,6 +20,7 @@ type Command =
   | tables(model: cli.File)                                 // print the SQL that creates the tables
   | split(model: cli.File, objects: cli.FileOrDash, Split)  // print the objects' rows
   | rebuild(model: cli.File, rows: cli.FileOrDash)          // print the objects that the rows hold
+  | check(model: cli.File, objects: cli.FileOrDash)         // show the objects' trip there and back
 
 data Split {
   sql: Bool,  // print INSERT statements, and not JSON
@@ -31,6 +33,7 @@ table Cause   | exit_code: u8 {
   refused     | 1
   unreadable  | 2
   output_lost | 3
+  trip_failed | 4
 }
 
 data Failure { cause: Cause, message: Text }
@@ -84,6 +87,17 @@ fn run(command: Command) {
     :rebuild(model, rows) => {
       mapped = read_model(model)
       objects_json.write(mapped.model, read_rows(mapped, rows).objects)
+    }
+    :check(model, objects) => {
+      mapped = read_model(model)
+      made = trip.make(mapped, read_objects(mapped, objects)) catch Problem(problem) {
+        fail Failure {
+          cause: :trip_failed,
+          message: "this is a bug in tablemap: {problem.message}",
+        }
+      }
+
+      made.report(mapped)
     }
   }
 

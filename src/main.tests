@@ -78,6 +78,36 @@ test "rebuild prints objects that split into the same rows" with scenarios {
   })
 }
 
+test "check shows the rows, and the objects that came back" with scenarios {
+  with_tool(() => {
+    write_file(
+      "m",
+      `value Lid { color: text? } entity Pen { key id: int, lid: Lid?, ml: list<int> }`,
+    )
+    objects = `
+      [{"$type": "Pen", "id": 2, "ml": [5, 3]}, {"$type": "Pen", "id": 1, "lid": {}, "ml": []}]
+      `
+    expect run_command("check m -", input: objects).stdout == `
+      pen: Each Pen.
+        id  has_lid  lid_color
+        1   true     null
+        2   false    null
+
+      pen_ml: Each item of Pen.ml.
+        pen_id  position  value
+        2       0         5
+        2       1         3
+
+      Rebuilt from those rows:
+        {"$type": "Pen", "id": 1, "lid": {"color": null}, "ml": []}
+        {"$type": "Pen", "id": 2, "lid": null, "ml": [5, 3]}
+
+      2 objects became 4 rows in 2 tables, and came back the same.
+
+      `
+  })
+}
+
 test "a reader that goes away ends the tool with 141" with scenarios {
   with_tool(() => {
     process = start_command("tables shop.model")

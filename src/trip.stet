@@ -1,0 +1,51 @@
+// Takes sample objects to rows and back, and shows both ends.
+import printf
+import unicode
+import ./mapping { Mapping }
+import ./objects_json
+import ./rebuild
+import ./rows_json
+import ./samples { Object, Samples }
+import ./schema { Database, Row, Table }
+import ./split
+import ./values { Problem }
+
+pub data Trip { rows: Database, rebuilt: List<Object> }
+
+// The objects are valid, so a failure here is a bug in the mapping.
+pub fn make(mapped: Mapping, objects: Samples) -> Trip {
+  claim if succeeds { result.rebuilt == objects.objects }
+
+  rows = split.into_rows(mapped, objects)
+  rebuilt = rebuild.from_rows(mapped, rows).objects
+  if rebuilt != objects.objects {
+    changed = objects.objects.first_where(object => not rebuilt.has(object))
+    fail Problem { message: "{changed?.label(mapped.model) else "an object"} came back changed" }
+  }
+
+  Trip { rows, rebuilt }
+}
+
+pub fn Trip.report(self, mapped: Mapping) -> Text {
+  var text = ""
+  for at in schema.creation_plan(mapped.tables).order {
+    text.add(show_table(mapped.tables[at], @rows[at]) + "\n")
+  }
+
+  text.add("Rebuilt from those rows:\n")
+  for object in @rebuilt {
+    text.add("  {printf.replace_control_chars(objects_json.write_object(mapped.model, object))}\n")
+  }
+
+  objects = @rebuilt.size.with_noun("object", "objects")
+  rows = @rows.sum(table => table.size).with_noun("row", "rows")
+  tables = @rows.size.with_noun("table", "tables")
+  text + "\n{objects} became {rows} in {tables}, and came back the same.\n"
+}
+
+fn show_table(table: Table, rows: [Row]) -> Text {
+  lines = [table.columns.map(column => column.name)]
+    + rows.map(row => row.map(cell => printf.replace_control_chars(rows_json.write_cell(cell))))
+  grid = unicode.format_table(lines, List.filled(table.columns.size, unicode.Align.left))
+  "{table.name}: {table.purpose}\n" + grid.lines().map(line => "  {line}\n").join("")
+}

@@ -1,0 +1,68 @@
+import random
+import ./generated
+import ./values { Scalar }
+
+// The objects as `rebuild` prints them, in the order of their text.
+fn lines_of(mapped: Mapping, objects: [Object]) -> List<Text> {
+  objects.map(object => objects_json.write_object(mapped.model, object)).sorted()
+}
+
+test "any valid objects come back from their rows' JSON, whatever order the rows are in" (
+  seed: Int,
+) {
+  case = generated.make(seed)
+  mapped = mapping.compile(case.model)
+  var rows = make(mapped, objects_json.read(mapped.model, case.objects_json())).rows
+  var rng = random.new(seed)
+  for edit table in rows { rng.shuffle(edit table) }
+
+  reread = rows_json.read(mapped.tables, rows_json.write(mapped.tables, rows))
+  expect lines_of(mapped, rebuild.from_rows(mapped, reread).objects) == case.objects.sorted()
+}
+
+type Damage = remove_row | repeat_row | clear_cell | borrow_cell
+
+test "damaged rows are refused, or else they hold other objects" (seed: Int, damage: Damage) {
+  case = generated.make(seed)
+  mapped = mapping.compile(case.model)
+  original = make(mapped, objects_json.read(mapped.model, case.objects_json()))
+  var rows = copy original.rows, rng = random.new(seed)
+  edit table = rows[rng.below(rows.size)]
+  if table.is_empty() { return }
+  at = rng.below(table.size)
+  column = rng.below(table[at].size)
+  match damage {
+    :remove_row => _ = table.remove(at)
+    :repeat_row => table.push(table[at])
+    :clear_cell => table[at][column] = none
+    :borrow_cell => table[at][column] = table[rng.below(table.size)][column]
+  }
+
+  rebuilt = rebuild.from_rows(mapped, rows) catch Problem(_) { return }
+  expect (rebuilt.objects == original.rebuilt) == (row_sets(rows) == row_sets(original.rows))
+}
+
+fn row_sets(rows: Database) -> List<Set<Row>> { rows.map(table => Set.of(table)) }
+
+const shop_model: [u8] = embed "../examples/shop.model"
+const shop_objects: [u8] = embed "../examples/shop.json"
+
+// Changes one byte, or cuts the text there.
+fn damaged(text: [u8], position: u16, new_byte: u8?) -> List<u8> {
+  var bytes = copy text
+  at = Int(position) % bytes.size
+  if new_byte is some(byte) { bytes[at] = byte } else { bytes.truncate(at) }
+  bytes
+}
+
+test "a damaged model or sample is refused, or else makes the trip" (
+  is_model: Bool,
+  position: u16,
+  new_byte: u8?,
+) {
+  source = if is_model { damaged(shop_model, position, new_byte) } else { copy shop_model }
+  objects = if is_model { copy shop_objects } else { damaged(shop_objects, position, new_byte) }
+  mapped = mapping.compile(source.utf8_lossy()) catch _ { return }
+  valid = objects_json.read(mapped.model, objects) catch _ { return }
+  expect make(mapped, valid).rebuilt == valid.objects
+}

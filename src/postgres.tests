@@ -1,0 +1,105 @@
+// Runs the SQL on a real PostgreSQL, and rebuilds the objects from what it then holds.
+import fake_net
+import sql as statements
+import server/db
+import server/test_db
+import ./generated
+import ./mapping { Mapping }
+import ./objects_json
+import ./rebuild
+import ./rows_json
+import ./split
+import ./sql
+
+with fake_net.Network = test_db.network(),
+  Net = fake_net.FakeNet {},
+  test_db.TestDb = test_db.new([])
+
+// Runs the statements in one transaction. They're sent as one block, which can't have its own.
+fn run(script: Str) {
+  body = script.trim_prefix("BEGIN;\n").trim_suffix("COMMIT;\n")
+  _ = db.execute(db.unchecked(statements.any_sql("DO $script$ BEGIN\n{body}\nEND $script$")))
+}
+
+fn load(model: Str, objects: Str) -> Mapping {
+  mapped = mapping.compile(model)
+  rows = split.into_rows(mapped, objects_json.read(mapped.model, objects))
+  run("DROP SCHEMA public CASCADE; CREATE SCHEMA public;")
+  run(sql.definitions(mapped.tables))
+  run(sql.inserts(mapped.tables, rows))
+  mapped
+}
+
+// Returns the objects that the database holds, in the order of their text.
+fn stored_objects(mapped: Mapping) -> List<Text> {
+  members = mapped.tables.map(table => {
+    query = "SELECT coalesce(json_agg(\"$row\"), '[]')::text FROM \"{table.name}\" AS \"$row\""
+    rows = db.one<Text>(db.unchecked(statements.any_sql(query))) else panic("there's one row")
+    "\"{table.name}\": {rows}"
+  })
+
+  rebuilt = rebuild.from_rows(mapped, rows_json.read(mapped.tables, "\{{members.join(",")}}"))
+  rebuilt.objects.map(object => objects_json.write_object(mapped.model, object)).sorted()
+}
+
+test "PostgreSQL creates the tables, accepts the rows and gives the objects back" {
+  set_time_limit(120s)
+  test_db.connect(connection => with db.Pool = db.new_pool(), db.Db = connection {
+    for seed in 0..60 {
+      case = generated.make(seed)
+      expect stored_objects(load(case.model, case.objects_json())) == case.objects.sorted()
+    }
+  })
+}
+
+const shop_model: Str = embed "../examples/shop.model"
+const shop_objects: Str = embed "../examples/shop.json"
+
+// Returns the kind of constraint that refuses a change, and undoes the change if none does.
+fn verdict(change: Str) -> Text {
+  run("""
+    CREATE TABLE verdict AS SELECT 'accepted'::text AS word;
+    BEGIN
+      {change};
+      SET CONSTRAINTS ALL IMMEDIATE;
+      RAISE 'undo';
+    EXCEPTION
+      WHEN raise_exception THEN NULL;
+      WHEN check_violation THEN UPDATE verdict SET word = 'check';
+      WHEN foreign_key_violation THEN UPDATE verdict SET word = 'foreign key';
+      WHEN unique_violation THEN UPDATE verdict SET word = 'unique';
+    END;
+    """)
+  word = db.one<Text>(db.unchecked("SELECT word FROM verdict")) else panic("there's one row")
+  run("DROP TABLE verdict;")
+  word
+}
+
+test "the constraints refuse rows that no valid object would have" {
+  test_db.connect(connection => with db.Pool = db.new_pool(), db.Db = connection {
+    _ = load(shop_model, shop_objects)
+    expect verdict(`UPDATE party SET address_city = 'York' WHERE id = 2`) == "accepted"
+    expect verdict(`UPDATE party SET address_city = 'York' WHERE id = 3`) == "check"
+    expect verdict(`UPDATE product SET subtype = 'Book' WHERE code = 'V-1'`) == "check"
+    expect verdict(`UPDATE product SET book_code_subtype = NULL`) == "check"
+    expect verdict(`UPDATE product SET book_code = 'V-1' WHERE code = 'V-1'`) == "foreign key"
+    expect verdict(`UPDATE company SET contact_id = 3`) == "foreign key"
+    expect verdict(`INSERT INTO company VALUES (1, 'Company', 1)`) == "foreign key"
+    expect verdict(`INSERT INTO cash VALUES (2, 'Cash', 5)`) == "foreign key"
+    expect verdict(`UPDATE "order" SET payment_id = 2`) == "unique"
+    expect verdict(`INSERT INTO product_tags VALUES ('B-1', 'sql')`) == "unique"
+    expect verdict(`UPDATE order_lines SET position = position - 5`) == "check"
+    expect verdict(`DELETE FROM "order"`) == "accepted"
+    expect verdict(`DELETE FROM party WHERE id = 2`) == "foreign key"
+  })
+}
+
+test "the widest table and the deepest list that are allowed can be created" {
+  fields = List.filled_by(1599, at => "f{at}: bool?").join(" ")
+  lists = "{"list<".repeat(31)}int{">".repeat(31)}"
+  model = "entity A \{ key id: int {fields} deep: {lists} }"
+  object = "\{\"$type\": \"A\", \"id\": 1, \"deep\": {"[".repeat(31)}7{"]".repeat(31)}}"
+  test_db.connect(connection => with db.Pool = db.new_pool(), db.Db = connection {
+    expect stored_objects(load(model, "[{object}]"))[0].ends_with("7{"]".repeat(31)}}")
+  })
+}

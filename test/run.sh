@@ -23,6 +23,18 @@ examples=$(dirname "$0")/../examples
 expect_exit 0 "$PROGRAM" tables "$examples/shop.model"
 diff "$examples/shop.sql" out
 
+expect_exit 0 "$PROGRAM" split "$examples/shop.model" "$examples/shop.json"
+diff "$examples/shop.rows.json" out
+
+expect_exit 0 "$PROGRAM" rebuild "$examples/shop.model" - < "$examples/shop.rows.json"
+expect_text out '"authors": [2, 1]'
+
+expect_exit 0 "$PROGRAM" check "$examples/shop.model" "$examples/shop.json"
+expect_text out '9 objects became 20 rows in 11 tables, and came back the same.'
+
+expect_exit 1 "$PROGRAM" check "$examples/shop.model" "$examples/shop.rows.json"
+test ! -s out
+
 expect_exit 2 "$PROGRAM" tables missing
 expect_text err 'no such file or folder'
 

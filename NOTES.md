@@ -16,3 +16,30 @@
 4. The database accepts the rows of valid objects.
 5. Two things never share a table or a column because their names are alike.
 6. A sample or a row that doesn't fit the model is refused. It's never rounded, dropped or mended.
+
+## Other rules
+- Rule 4 stops at PostgreSQL's limits on bytes, which aren't checked here, since they depend on its
+  compression. It may refuse a key or a unique text of over 2,700 bytes, or a row that's over 8 KB
+  without its long texts.
+- A model is refused if a table would have over 1,600 columns, or if lists nest over 31 deep, since
+  PostgreSQL couldn't create it. So is a value that contains itself, and an abstract entity with no
+  concrete subtype.
+- An `int` has 64 bits, a decimal has at most 18 digits, a date is in the years 1 to 9999, and a
+  text can't have a NUL. A decimal comes back with all of its places, as in 24.50.
+- A list or a set that isn't optional has to be given, even if it's empty.
+- Objects are printed in order of family and key, and a set's items in ascending order.
+- SQL names are in snake_case and always quoted. One that's taken gets `_2`, `_3` and so on, one
+  over 63 bytes is cut, and a table's that begins with `pg_` gets `t_` in front. If two subtypes in
+  one table have a field of the same name, each column begins with its subtype's name. A comment
+  beside each column says which field it holds.
+- In a family with several concrete types, each entity's table has a `subtype` column. So does a
+  reference to a subtype that shares its table with others.
+- In a `concrete` family, a `unique` field that several types share is stored in the table of keys.
+- Deleting a row deletes its subtype's rows and its lists. An object that's referred to can't be
+  deleted.
+- Keys on a cycle, and a table's keys to itself, are checked when the transaction commits.
+- The constraints can't see a gap in a list's positions, a missing subtype row, or list rows under
+  an absent value or the wrong subtype of a `single` family. `rebuild` refuses all of those.
+- In `rebuild`'s rows, a table that's left out or null is empty, and a column that's left out is
+  null.
+- Only the first mistake is reported, and nothing else is printed.

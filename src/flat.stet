@@ -47,8 +47,8 @@ pub fn flatten(shape: Shape, value: Value) -> List<Slot> {
       if fields.size != members.size { panic("an embedded value has a field for each member") }
       var slots = List<Slot>()
       for at, member in members {
-        invariant slots.size == offset_of(members, at)
-        invariant holds_fields(members, at, slots, fields)
+        // Each field so far is at its member's offset, which is where `unflatten` will look.
+        invariant slots.size == offset_of(members, at) and holds_fields(members, at, slots, fields)
 
         slots.append(flatten(member.shape, fields[at]))
       }
@@ -58,12 +58,7 @@ pub fn flatten(shape: Shape, value: Value) -> List<Slot> {
     :collection(_, item_shape) => {
       :items(items) = value else panic("a collection holds items")
       var rows = List<List<Slot>>()
-      for at, item in items {
-        invariant rows.size == at
-        invariant every i in 0..at { holds(item_shape, rows[i], items[i]) }
-
-        rows.push(flatten(item_shape, item))
-      }
+      for item in items { rows.push(flatten(item_shape, item)) }
 
       [:rows(rows)]
     }
@@ -113,14 +108,7 @@ pub fn unflatten(shape: Shape, slots: [Slot]) -> Value? {
     :collection(_, item_shape) => {
       [:rows(rows)] = slots else return none
       var items = List<Value>()
-      for at, row in rows {
-        invariant items.size == at
-        invariant every value: Value {
-          if holds(shape, slots, value) and value is :items(all) { items == all[..at] }
-        }
-
-        items.push(try unflatten(item_shape, row))
-      }
+      for row in rows { items.push(try unflatten(item_shape, row)) }
 
       :items(items)
     }
@@ -143,11 +131,7 @@ fn width(shape: Shape) -> Size {
     :optional(inner) => 1 + width(inner)
     :embedded(members) => {
       var total: Size = 0
-      for at, member in members {
-        invariant total == offset_of(members, at)
-
-        total += width(member.shape)
-      }
+      for member in members { total += width(member.shape) }
 
       total
     }

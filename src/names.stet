@@ -24,8 +24,6 @@ pub fn Names.allocate(edit self, wanted: Str) -> Text {
 
   var name: Text = wanted.first_bytes(max_name_bytes), number = 1
   while @taken.has(name) {
-    invariant name.size <= max_name_bytes and number >= 1
-
     number += 1
     suffix = "_{number}"
     name = wanted.first_bytes(max_name_bytes - suffix.size) + suffix

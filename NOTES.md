@@ -39,7 +39,7 @@
   deleted.
 - Keys on a cycle, and a table's keys to itself, are checked when the transaction commits.
 - The constraints can't see a gap in a list's positions, a missing subtype row, or list rows under
-  an absent value or the wrong subtype of a `single` family. `rebuild` refuses all of those.
+  an absent value or an owner of the wrong subtype. `rebuild` refuses all of those.
 - In `rebuild`'s rows, a table that's left out or null is empty, and a column that's left out is
   null.
 - Only the first mistake is reported, and nothing else is printed.

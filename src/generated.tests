@@ -6,17 +6,67 @@ pub data Case { model: Text, objects: List<Text> }
 
 pub fn Case.objects_json(self) -> Text { "[{@objects.join(",\n")}]" }
 
-// Each type's values are in ascending order, which is how a set comes back.
-const plain_types: List<(Text, List<Text>)> = [
-  ("int", ["-9223372036854775808", "0", "2", "10", "9223372036854775807"]),
-  ("bool", ["false", "true"]),
-  ("text", [`""`, `" "`, `"NULL"`, `"a'; --\n\\ \"\u0001"`, `"é😀"`]),
-  ("date", [`"0001-01-01"`, `"2028-02-29"`, `"9999-12-31"`]),
-  ("decimal(18, 2)", ["-9999999999999999.99", "-0.05", "0.00", "12.50"]),
+// A type that's built in, and some of its values. They're in ascending order, which is how a set
+// comes back.
+data Plain { name: Text, values: List<Text> }
+
+const fixed_types: List<Plain> = [
+  Plain {
+    name: "int",
+    values: ["-9223372036854775808"]
+      + List.filled_by(23, at => "{at - 11}")
+      + ["9007199254740993", "9223372036854775807"],
+  },
+  Plain { name: "bool", values: ["false", "true"] },
+  Plain {
+    name: "text",
+    values: [
+      `""`,
+      `" "`,
+      `"10"`,
+      `"9"`,
+      `"A"`,
+      `"Item"`,
+      `"NULL"`,
+      `"a"`,
+      `"a "`,
+      `"a'; --\n\\ \"\u0001"`,
+      `"é😀"`,
+    ],
+  },
+  Plain {
+    name: "date",
+    values: [
+      `"0001-01-01"`,
+      `"0099-12-31"`,
+      `"1582-10-10"`,
+      `"1969-12-31"`,
+      `"1970-01-01"`,
+      `"2028-02-29"`,
+      `"2028-10-01"`,
+      `"9999-12-31"`,
+    ],
+  },
 ]
+
+fn decimal_type(digits: Int, places: Int) -> Plain {
+  units = ["1", "5", "10", "1250"].filter(text => text.size <= digits).map(text => "{text}")
+  positive = (units + ["9".repeat(digits)]).map(text => with_point(text, places))
+  Plain {
+    name: "decimal({digits}, {places})",
+    values: positive.reversed().map(text => "-{text}") + [with_point("0", places)] + positive,
+  }
+}
+
+fn with_point(units: Str, places: Int) -> Text {
+  if places == 0 { return units }
+  padded = units.pad_start(places + 1, '0')
+  "{padded[..padded.size - places]}.{padded[padded.size - places..]}"
+}
 
 // These collide with each other, with the columns that are added, or with PostgreSQL's names.
 const field_names: List<Text> = [
+  "id",
   "a",
   "A",
   "a_a",
@@ -48,18 +98,30 @@ const entity_names: List<Text> = [
   "I".repeat(70),
 ]
 
-type Kind = plain(Int) | reference(Int) | embedded(Int) | optional(Kind) | list(Kind) | set(Kind)
+type Kind = plain(Plain) | reference(Int) | embedded(Int) | optional(Kind) | list(Kind) | set(Kind)
 
-data Field { name: Text, kind: Kind, is_unique: Bool = false, owner: Int = 0 }
+type Role = plain | key | unique
 
-// `lineage` runs from the top of the family down to the entity itself.
-data Entity { name: Text, lineage: List<Int>, fields: List<Field> = [], keys: List<Text> = [] }
+data Field { name: Text, kind: Kind, role: Role = :plain, owner: Int = 0 }
+
+// `lineage` runs from the top of the family down to the entity itself. An entity with no keys has
+// no objects of its own, and is abstract.
+data Entity {
+  name: Text,
+  lineage: List<Int>,
+  fields: List<Field> = [],
+  key_type: Plain = fixed_types[0],
+  keys: List<Text> = [],
+}
 
 type Maker {
   rng: random.Rng,
   entities: List<Entity> = [],
   value_types: List<List<Field>> = [],
+  // The values that the unique fields have had.
   used: Set<Text> = Set(),
+  // Lists nest, so only a few of a case's can be long.
+  long_lists_left: Int = 3,
 }
 
 pub fn make(seed: Int) -> Case {
@@ -68,6 +130,10 @@ pub fn make(seed: Int) -> Case {
     is_subtype = id > 0 and maker.rng.chance(0.65)
     above: List<Int> = if is_subtype { maker.entities[maker.rng.below(id)].lineage } else { [] }
     maker.entities.push(Entity { name, lineage: above + [id] })
+  }
+
+  for id in 0..maker.entities.size {
+    if maker.entities[id].lineage.size == 1 { maker.choose_keys(id) }
   }
 
   for id in 0..maker.rng.below(4) {
@@ -88,33 +154,44 @@ pub fn make(seed: Int) -> Case {
   Case { model: model + declarations.join("\n"), objects }
 }
 
-// Gives the entity its fields and its objects' keys, and returns its declaration.
+// Chooses a family's type of key, and deals keys to those of its entities that won't be abstract.
+fn Maker.choose_keys(edit self, root: Int) {
+  family = List.filled_by(@entities.size, id => id).filter(id => @entities[id].lineage[0] == root)
+  concrete = family.filter(id => not @has_subtypes(id) or @rng.chance(0.5))
+  var key_type = @plain()
+  while key_type.values.size < concrete.size { key_type = @plain() }
+  for id in family { @entities[id].key_type = key_type }
+
+  count = min(concrete.size + @rng.below(2 * concrete.size + 1), key_type.values.size)
+  for at, key in @rng.sample(key_type.values, count) {
+    @entities[concrete[if at < concrete.size { at } else { @rng.below(concrete.size) }]].keys.push(
+      key
+    )
+  }
+}
+
+// Gives the entity its fields, and returns its declaration.
 fn Maker.declare(edit self, id: Int) -> Text {
   lineage = @entities[id].lineage
   parent = lineage.get(lineage.size - 2)
   inherited: List<Field> = if parent is some(above) { @entities[above].fields } else { [] }
   free_names = field_names.filter(name => not inherited.any(field => field.name == name))
-  own = @rng.sample(free_names, min(@rng.below(5), free_names.size)).map(name => @field(name, id))
+  count = @rng.below(5) + if parent is none { 1 } else { 0 }
+  var own = @rng.sample(free_names, min(count, free_names.size)).map(name => @field(name, id))
+  if parent is none {
+    at = @rng.below(own.size)
+    own[at] = Field { name: own[at].name, kind: :plain(@entities[id].key_type), role: :key }
+  }
+
   @entities[id].fields = inherited + own
-
-  // Keys rise with the entities, and each family counts from the same start.
-  has_text_keys = lineage[0] % 2 == 1
-  is_abstract = @has_subtypes(id) and @rng.chance(0.5)
-  for _ in 0..if is_abstract { 0 } else { 1 + @rng.below(3) } {
-    number = @keys_of(lineage[0]).size
-    @entities[id].keys.push(
-      if has_text_keys { "\"k{number.zero_pad(2)}\"" } else { "{number - 1}" }
-    )
-  }
-
   heading = if parent is some(above) {
-    "extends {@entities[above].name} \{"
+    "extends {@entities[above].name}"
   } else {
-    strategy = ["single", "joined", "concrete"][@rng.below(3)]
-    "stored as {strategy} \{ key id: {if has_text_keys { "text" } else { "int" }},"
+    "stored as {["single", "joined", "concrete"][@rng.below(3)]}"
   }
 
-  "{if is_abstract { "abstract " } else { "" }}entity {@entities[id].name} {heading} {@write_fields(own)} }"
+  keyword = if @entities[id].keys.is_empty() { "abstract entity" } else { "entity" }
+  "{keyword} {@entities[id].name} {heading} \{ {@write_fields(own)} }"
 }
 
 fn Maker.has_subtypes(self, id: Int) -> Bool {
@@ -123,18 +200,34 @@ fn Maker.has_subtypes(self, id: Int) -> Bool {
 
 // The keys of an entity's objects and its subtypes', in ascending order.
 fn Maker.keys_of(self, id: Int) -> List<Text> {
-  @entities.filter(entity => entity.lineage.has(id)).flat_map(entity => entity.keys)
+  keys = @entities.filter(entity => entity.lineage.has(id)).flat_map(entity => entity.keys)
+  @entities[id].key_type.values.filter(key => keys.has(key))
 }
 
 fn Maker.field(edit self, name: Str, owner: Int) -> Field {
-  if not @rng.chance(0.15) { return Field { name, kind: @kind(3) } }
-  kind: Kind = if @rng.chance(0.5) { :optional(@leaf()) } else { :list(:optional(@leaf())) }
-  Field { name, kind, is_unique: true, owner }
+  if not @rng.chance(0.25) { return Field { name, kind: @kind(3) } }
+  leaf = @leaf()
+  base: Kind = match @rng.below(5) {
+    0 => :set(leaf)
+    1 => :list(leaf)
+    2 => :list(:optional(leaf))
+    else => leaf
+  }
+
+  // A single value can only be required if each object can have another one.
+  is_scarce = base == leaf and @choices(leaf).size < @keys_of(owner).size
+  kind: Kind = if is_scarce or @rng.chance(0.4) { :optional(base) } else { base }
+  Field { name, kind, role: :unique, owner }
+}
+
+fn Maker.plain(edit self) -> Plain {
+  if fixed_types.get(@rng.below(fixed_types.size + 1)) is some(fixed) { return fixed }
+  digits = [1, 18, @rng.between(2, 17)][@rng.below(3)]
+  decimal_type(digits, [0, digits, @rng.between(0, digits)][@rng.below(3)])
 }
 
 fn Maker.leaf(edit self) -> Kind {
-  if @rng.chance(0.4) { return :reference(@rng.below(@entities.size)) }
-  :plain(@rng.below(plain_types.size))
+  if @rng.chance(0.4) { :reference(@rng.below(@entities.size)) } else { :plain(@plain()) }
 }
 
 fn Maker.kind(edit self, depth: Int) -> Kind {
@@ -151,14 +244,14 @@ fn Maker.kind(edit self, depth: Int) -> Kind {
 fn Maker.write_fields(self, fields: [Field]) -> Text {
   fields
     .map(field => {
-      "{if field.is_unique { "unique " } else { "" }}{field.name}: {@write_kind(field.kind)}"
+      "{if field.role is :plain { "" } else { "{field.role} " }}{field.name}: {@write_kind(field.kind)}"
     })
     .join(", ")
 }
 
 fn Maker.write_kind(self, kind: Kind) -> Text {
   match kind {
-    :plain(at) => plain_types[at].0
+    :plain(plain) => plain.name
     :reference(id) => @entities[id].name
     :embedded(id) => "V{id}"
     :optional(inner) => "{@write_kind(inner)}?"
@@ -168,34 +261,76 @@ fn Maker.write_kind(self, kind: Kind) -> Text {
 }
 
 fn Maker.object(edit self, entity: Entity, key: Str) -> Text {
-  start: List<Text> = ["\"$type\": \"{entity.name}\"", "\"id\": {key}"]
-  "\{{(start + @members(entity.fields)).join(", ")}}"
+  start: List<Text> = ["\"$type\": \"{entity.name}\""]
+  "\{{(start + @members(entity.fields, key)).join(", ")}}"
 }
 
-fn Maker.members(edit self, fields: [Field]) -> List<Text> {
-  fields.map(field => "\"{field.name}\": {@value(field.kind, field)}")
+fn Maker.members(edit self, fields: [Field], key: Str = "") -> List<Text> {
+  fields.map(field => {
+    value: Text = if field.role is :key { key } else { @value(field.kind, field) }
+    "\"{field.name}\": {value}"
+  })
 }
 
 fn Maker.value(edit self, kind: Kind, field: Field) -> Text {
   match kind {
     :plain(_) | :reference(_) => {
-      choice = @rng.choice(@choices(kind)) else panic("every entity has an object at or below it")
-      entry = "{field.owner} {field.name} {choice}"
-      if not field.is_unique { return choice }
-      if @used.has(entry) { return "null" }
-      @used.add(entry)
+      choice = @rng.choice(@free_choices(kind, field)) else panic("a value is left")
+      @note_use(choice, field)
       choice
     }
     :embedded(id) => "\{{@members(@value_types[id]).join(", ")}}"
-    :optional(inner) => if @rng.chance(0.4) { "null" } else { @value(inner, field) }
-    :list(item) => "[{List.filled_by(@rng.below(4), _ => @value(item, field)).join(", ")}]"
-    :set(item) => "[{@choices(item).filter(_ => @rng.chance(0.4)).join(", ")}]"
+    :optional(inner) => if @rng.chance(0.4) or @has_run_out(inner, field) {
+      "null"
+    } else {
+      @value(inner, field)
+    }
+    :list(item) => {
+      var items = List<Text>()
+      for _ in 0..@list_size(item) {
+        if not @has_run_out(item, field) { items.push(@value(item, field)) }
+      }
+
+      "[{items.join(", ")}]"
+    }
+    :set(item) => {
+      items = @free_choices(item, field).filter(_ => @rng.chance(0.4))
+      for choice in items { @note_use(choice, field) }
+
+      "[{items.join(", ")}]"
+    }
   }
 }
 
+// A long list's positions have more than one digit, and a very long one's don't fit in a byte.
+fn Maker.list_size(edit self, item: Kind) -> Int {
+  if @long_lists_left == 0 or not @rng.chance(0.15) { return @rng.below(4) }
+  @long_lists_left -= 1
+  if item is :plain(_) | :optional(:plain(_)) and @rng.chance(0.5) {
+    @rng.between(257, 300)
+  } else {
+    @rng.between(4, 14)
+  }
+}
+
+fn Maker.has_run_out(self, kind: Kind, field: Field) -> Bool {
+  kind is :plain(_) | :reference(_) and @free_choices(kind, field).is_empty()
+}
+
+fn Maker.free_choices(self, leaf: Kind, field: Field) -> List<Text> {
+  if field.role is not :unique { return @choices(leaf) }
+  @choices(leaf).filter(choice => not @used.has(use_of(choice, field)))
+}
+
+fn Maker.note_use(edit self, choice: Str, field: Field) {
+  if field.role is :unique { @used.add(use_of(choice, field)) }
+}
+
+fn use_of(choice: Str, field: Field) -> Text { "{field.owner} {field.name} {choice}" }
+
 fn Maker.choices(self, leaf: Kind) -> List<Text> {
   match leaf {
-    :plain(at) => plain_types[at].1
+    :plain(plain) => plain.values
     :reference(id) => @keys_of(id)
     else => panic("only a leaf has choices")
   }

@@ -42,10 +42,44 @@ fn stored_objects(mapped: Mapping) -> List<Text> {
   rebuilt.objects.map(object => objects_json.write_object(mapped.model, object)).sorted()
 }
 
+// The generated cases that are tried on PostgreSQL have the seeds below this.
+const case_count = 100
+
+test "the cases have every kind of key, decimal and unique field, and long lists" {
+  var seen = Set<Text>()
+  for seed in 0..case_count {
+    case = generated.make(seed)
+    mapped = mapping.compile(case.model)
+    for family in mapped.model.families {
+      seen.add("{"{family.key_type}".cut('(').0} key")
+      if family.key_field > 0 { seen.add("late key") }
+    }
+
+    for field in mapped.model.entities.flat_map(entity => entity.fields) {
+      match field.shape {
+        :leaf(_) if field.is_unique => seen.add("unique required value")
+        :collection(collection, _) if field.is_unique => seen.add("unique {collection}")
+        :leaf(:primitive(:decimal(precision))) => {
+          if precision.places == 0 { seen.add("whole decimal") }
+          if precision.places == precision.digits { seen.add("fraction") }
+        }
+        else => {}
+      }
+    }
+
+    rows = split.into_rows(mapped, objects_json.read(mapped.model, case.objects_json()))
+    if rows.any(table => table.any(row => row.has(:int(256)))) { seen.add("long list") }
+  }
+
+  expect seen.keys().sorted().join(", ")
+    == "bool key, date key, decimal key, fraction, int key, late key, long list, text key, "
+      + "unique list, unique required value, unique set, whole decimal"
+}
+
 test "PostgreSQL creates the tables, accepts the rows and gives the objects back" {
   set_time_limit(120s)
   test_db.connect(connection => with db.Pool = db.new_pool(), db.Db = connection {
-    for seed in 0..60 {
+    for seed in 0..case_count {
       case = generated.make(seed)
       expect stored_objects(load(case.model, case.objects_json())) == case.objects.sorted()
     }

@@ -3,11 +3,13 @@ import fake_net
 import sql as statements
 import server/db
 import server/test_db
+import ./damage
 import ./generated
-import ./mapping { Mapping }
+import ./mapping { Home, Mapping }
 import ./objects_json
 import ./rebuild
 import ./rows_json
+import ./schema { Database }
 import ./split
 import ./sql
 
@@ -17,16 +19,23 @@ with fake_net.Network = test_db.network(),
 
 // Runs the statements in one transaction. They're sent as one block, which can't have its own.
 fn run(script: Str) {
-  body = script.trim_prefix("BEGIN;\n").trim_suffix("COMMIT;\n")
-  _ = db.execute(db.unchecked(statements.any_sql("DO $script$ BEGIN\n{body}\nEND $script$")))
+  _ = db.execute(db.unchecked(statements.any_sql("DO $script$ BEGIN\n{script}\nEND $script$")))
+}
+
+fn inserts(mapped: Mapping, rows: Database) -> Text {
+  sql.inserts(mapped.tables, rows).trim_prefix("BEGIN;\n").trim_suffix("COMMIT;\n")
+}
+
+fn create(model: Str) -> Mapping {
+  mapped = mapping.compile(model)
+  run("DROP SCHEMA public CASCADE; CREATE SCHEMA public;")
+  run(sql.definitions(mapped.tables))
+  mapped
 }
 
 fn load(model: Str, objects: Str) -> Mapping {
-  mapped = mapping.compile(model)
-  rows = split.into_rows(mapped, objects_json.read(mapped.model, objects))
-  run("DROP SCHEMA public CASCADE; CREATE SCHEMA public;")
-  run(sql.definitions(mapped.tables))
-  run(sql.inserts(mapped.tables, rows))
+  mapped = create(model)
+  run(inserts(mapped, split.into_rows(mapped, objects_json.read(mapped.model, objects))))
   mapped
 }
 
@@ -89,25 +98,28 @@ test "PostgreSQL creates the tables, accepts the rows and gives the objects back
 const shop_model: Str = embed "../examples/shop.model"
 const shop_objects: Str = embed "../examples/shop.json"
 
-// Returns the kind of constraint that refuses a change, and undoes the change if none does.
-fn verdict(change: Str) -> Text {
-  run("""
-    CREATE TABLE verdict AS SELECT 'accepted'::text AS word;
+// Returns the kind of constraint that refuses each change, and undoes those that none does.
+fn verdicts(changes: [Text]) -> List<Text> {
+  attempts = changes.map(change => """
     BEGIN
-      {change};
+      {change}
       SET CONSTRAINTS ALL IMMEDIATE;
       RAISE 'undo';
     EXCEPTION
-      WHEN raise_exception THEN NULL;
-      WHEN check_violation THEN UPDATE verdict SET word = 'check';
-      WHEN foreign_key_violation THEN UPDATE verdict SET word = 'foreign key';
-      WHEN unique_violation THEN UPDATE verdict SET word = 'unique';
+      WHEN raise_exception THEN UPDATE verdicts SET words = words || 'accepted,';
+      WHEN check_violation THEN UPDATE verdicts SET words = words || 'check,';
+      WHEN foreign_key_violation THEN UPDATE verdicts SET words = words || 'foreign key,';
+      WHEN not_null_violation THEN UPDATE verdicts SET words = words || 'not null,';
+      WHEN unique_violation THEN UPDATE verdicts SET words = words || 'unique,';
     END;
     """)
-  word = db.one<Text>(db.unchecked("SELECT word FROM verdict")) else panic("there's one row")
-  run("DROP TABLE verdict;")
-  word
+  run("CREATE TABLE verdicts AS SELECT ''::text AS words;\n{attempts.join("\n")}")
+  words = db.one<Text>(db.unchecked("SELECT words FROM verdicts")) else panic("there's one row")
+  run("DROP TABLE verdicts;")
+  words.split(',').map(word => "{word}").filter(word => not word.is_empty())
 }
+
+fn verdict(change: Str) -> Text { verdicts(["{change};"])[0] }
 
 test "the constraints refuse rows that no valid object would have" {
   test_db.connect(connection => with db.Pool = db.new_pool(), db.Db = connection {
@@ -125,6 +137,87 @@ test "the constraints refuse rows that no valid object would have" {
     expect verdict(`UPDATE order_lines SET position = position - 5`) == "check"
     expect verdict(`DELETE FROM "order"`) == "accepted"
     expect verdict(`DELETE FROM party WHERE id = 2`) == "foreign key"
+  })
+}
+
+// Returns the table that owns each list's table.
+fn owner_tables(mapped: Mapping) -> Map<Int, Int> {
+  var owners = Map<Int, Int>()
+  for table, fields in mapped.stored {
+    for stored in fields { note_owners(table, stored.homes, edit owners) }
+  }
+
+  owners
+}
+
+fn note_owners(table: Size, homes: [Home], edit owners: Map<Int, Int>) {
+  for home in homes {
+    :list_table(list) = home else continue
+    owners[list.table] = table
+    note_owners(list.table, list.homes, edit owners)
+  }
+}
+
+// Returns whether `rebuild`'s refusal is for one of the mistakes that NOTES.md says no constraint
+// can see: a missing subtype row, a gap in a list, or items in a list that their owner doesn't
+// have.
+fn is_hidden_from_constraints(mapped: Mapping, rows: Database, refusal: Str) -> Bool {
+  table = mapped.tables.find_where(each => refusal.starts_with("{each.name}: ")) else return false
+  is_missing = refusal.ends_with(" is missing")
+  owner = owner_tables(mapped).get(table)
+    else return is_missing and mapped.layout.tables[table].parent is not none
+  last = mapped.tables[table].key_size - 1
+  if is_missing {
+    return rows[table].all(row => row[last] is some(:int(at)) and at >= 0)
+  }
+
+  refusal.ends_with(" isn't part of any object")
+    and rows[table].all(row => rows[owner].any(above => above[..last] == row[..last]))
+}
+
+// Returns what PostgreSQL and `rebuild` each made of a case's damaged rows.
+fn damage_outcomes(seed: Int) -> Set<Text> {
+  case = generated.make(seed)
+  mapped = create(case.model)
+  valid = split.into_rows(mapped, objects_json.read(mapped.model, case.objects_json()))
+  copies = damage.copies(mapped, valid, seed)
+  var outcomes = Set<Text>()
+  for at, word in verdicts(copies.map(rows => inserts(mapped, rows))) {
+    _ = rebuild.from_rows(mapped, copies[at]) catch problem {
+      outcomes.add(
+        if word != "accepted" {
+          "both refuse: {word}"
+        } else if is_hidden_from_constraints(mapped, copies[at], problem.message) {
+          "hidden from constraints"
+        } else {
+          "only rebuild refuses copy {at} of case {seed}: {problem.message}"
+        }
+      )
+      continue
+    }
+
+    outcomes.add(
+      if word == "accepted" { "both accept" } else { "{word} refuses copy {at} of case {seed}" }
+    )
+  }
+
+  outcomes
+}
+
+test "the constraints refuse the same damaged rows as rebuild, but for those that they can't see" {
+  set_time_limit(240s)
+  test_db.connect(connection => with db.Pool = db.new_pool(), db.Db = connection {
+    var outcomes = Set<Text>()
+    for seed in 0..case_count { outcomes.add_all(damage_outcomes(seed)) }
+
+    expect outcomes.keys().sorted() == [
+      "both accept",
+      "both refuse: check",
+      "both refuse: foreign key",
+      "both refuse: not null",
+      "both refuse: unique",
+      "hidden from constraints",
+    ]
   })
 }
 

@@ -31,7 +31,7 @@
 - SQL names are in snake_case and always quoted. One that's taken gets `_2`, `_3` and so on, one
   over 63 bytes is cut, and a table's that begins with `pg_` gets `t_` in front. If two subtypes in
   one table have a field of the same name, each column begins with its subtype's name. A comment
-  beside each column says which field it holds.
+  beside each column says which field it holds. A key's name is cut ahead of its `_pkey` or `_key`.
 - In a family with several concrete types, each entity's table has a `subtype` column. So does a
   reference to a subtype that shares its table with others.
 - In a `concrete` family, a `unique` field that several types share is stored in the table of keys.

@@ -25,12 +25,19 @@ pub fn Names.allocate(edit self, wanted: Str) -> Text {
   var name: Text = wanted.first_bytes(max_name_bytes), number = 1
   while @taken.has(name) {
     number += 1
-    suffix = "_{number}"
-    name = wanted.first_bytes(max_name_bytes - suffix.size) + suffix
+    name = with_suffix(wanted, "_{number}")
   }
 
   @taken.add(name)
   name
+}
+
+// Cuts `stem` so that the suffix fits after it.
+pub fn with_suffix(stem: Str, suffix: Str) -> Text {
+  require suffix.size <= max_name_bytes
+  claim result.size <= 63 and result.ends_with(suffix)
+
+  stem.first_bytes(max_name_bytes - suffix.size) + suffix
 }
 
 // Turns "OrderLine" into "order_line", and "HTTPServer" into "http_server".

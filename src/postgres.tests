@@ -230,3 +230,11 @@ test "the widest table and the deepest list that are allowed can be created" {
     expect stored_objects(load(model, "[{object}]"))[0].ends_with("7{"]".repeat(31)}}")
   })
 }
+
+test "a key's name isn't cut down to the one that PostgreSQL gives a check" {
+  model =
+    "value V \{ x: int } entity {"A".repeat(57)} \{ key id: int, unique check_in: int, v: V? }"
+  test_db.connect(connection => with db.Pool = db.new_pool(), db.Db = connection {
+    expect create(model).tables.size == 1
+  })
+}

@@ -76,14 +76,16 @@ fn type_name(kind: Primitive) -> Text {
   }
 }
 
-// The constraints that involve no other table.
+// The constraints that involve no other table. A key's name keeps its suffix when it's cut, or it
+// could end in _check, like the names that PostgreSQL gives the checks.
 fn own_constraints(table: Table, edit taken: names.Names) -> List<Text> {
-  primary_name = quoted(taken.allocate("{table.name}_pkey"))
+  primary_name = quoted(taken.allocate(names.with_suffix(table.name, "_pkey")))
   var constraints: List<Text> = [
     "CONSTRAINT {primary_name} PRIMARY KEY {column_list(table, table.primary_key())}",
   ]
   for key in table.unique_keys {
-    name = taken.allocate("{table.name}_{table.columns[key[key.size - 1]].name}_key")
+    stem = "{table.name}_{table.columns[key[key.size - 1]].name}"
+    name = taken.allocate(names.with_suffix(stem, "_key"))
     constraints.push("CONSTRAINT {quoted(name)} UNIQUE {column_list(table, key)}")
   }
 

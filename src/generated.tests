@@ -1,14 +1,26 @@
-// Makes up a model and valid objects for it, as text. It shares no code with the program, and
+// Makes up a model and objects for it, as text. It shares no code with the program, and
 // writes each object just as `rebuild` should print it.
 import random
 
-pub data Case { model: Text, objects: List<Text> }
+// A mistake that a case can have in just one place, and some words of the message that refuses it.
+pub table Flaw | words: Str {
+  misfit           | "must be"
+  null_value       | "is needed"
+  extra_member     | "isn't allowed here"
+  repeated_key     | "has this key"
+  unknown_target   | "there's no"
+  wrong_target     | " is no "
+  repeated_unique  | "is used twice"
+  repeated_in_set  | "is already in this set"
+}
+
+pub data Case { model: Text, objects: List<Text>, has_flaw: Bool }
 
 pub fn Case.objects_json(self) -> Text { "[{@objects.join(",\n")}]" }
 
 // A type that's built in, and some of its values. They're in ascending order, which is how a set
-// comes back.
-data Plain { name: Text, values: List<Text> }
+// comes back. A column could only take one of the `misfits` by changing it.
+data Plain { name: Text, values: List<Text>, misfits: List<Text> }
 
 const fixed_types: List<Plain> = [
   Plain {
@@ -16,8 +28,9 @@ const fixed_types: List<Plain> = [
     values: ["-9223372036854775808"]
       + List.filled_by(23, at => "{at - 11}")
       + ["9007199254740993", "9223372036854775807"],
+    misfits: ["0.5", "9223372036854775808", `"1"`],
   },
-  Plain { name: "bool", values: ["false", "true"] },
+  Plain { name: "bool", values: ["false", "true"], misfits: ["0", `"true"`] },
   Plain {
     name: "text",
     values: [
@@ -33,6 +46,7 @@ const fixed_types: List<Plain> = [
       `"a'; --\n\\ \"\u0001"`,
       `"é😀"`,
     ],
+    misfits: ["1", "[]"],
   },
   Plain {
     name: "date",
@@ -46,6 +60,7 @@ const fixed_types: List<Plain> = [
       `"2028-10-01"`,
       `"9999-12-31"`,
     ],
+    misfits: [`"2027-02-29"`, `"0000-12-31"`, `"2027-03-01T10:00:00Z"`],
   },
 ]
 
@@ -55,6 +70,7 @@ fn decimal_type(digits: Int, places: Int) -> Plain {
   Plain {
     name: "decimal({digits}, {places})",
     values: positive.reversed().map(text => "-{text}") + [with_point("0", places)] + positive,
+    misfits: [with_point("1", places + 1), with_point("1" + "0".repeat(digits), places)],
   }
 }
 
@@ -122,10 +138,13 @@ type Maker {
   used: Set<Text> = Set(),
   // Lists nest, so only a few of a case's can be long.
   long_lists_left: Int = 3,
+  // It's none once it has been planted.
+  flaw: Flaw?,
 }
 
-pub fn make(seed: Int) -> Case {
-  var maker = Maker { rng: random.new(seed) }, model = ""
+// A case may have no place for the flaw, and is then valid.
+pub fn make(seed: Int, flaw: Flaw? = none) -> Case {
+  var maker = Maker { rng: random.new(seed), flaw }, model = ""
   for id, name in maker.rng.sample(entity_names, 1 + maker.rng.below(7)) {
     is_subtype = id > 0 and maker.rng.chance(0.65)
     above: List<Int> = if is_subtype { maker.entities[maker.rng.below(id)].lineage } else { [] }
@@ -151,7 +170,14 @@ pub fn make(seed: Int) -> Case {
 
   maker.rng.shuffle(edit declarations)
   maker.rng.shuffle(edit objects)
-  Case { model: model + declarations.join("\n"), objects }
+  Case { model: model + declarations.join("\n"), objects, has_flaw: maker.flaw != flaw }
+}
+
+// Returns whether this is the place for the case's flaw.
+fn Maker.plants(edit self, flaw: Flaw) -> Bool {
+  if @flaw != flaw or not @rng.chance(0.3) { return false }
+  @flaw = none
+  true
 }
 
 // Chooses a family's type of key, and deals keys to those of its entities that won't be abstract.
@@ -262,19 +288,29 @@ fn Maker.write_kind(self, kind: Kind) -> Text {
 
 fn Maker.object(edit self, entity: Entity, key: Str) -> Text {
   start: List<Text> = ["\"$type\": \"{entity.name}\""]
-  "\{{(start + @members(entity.fields, key)).join(", ")}}"
+  other_key = @keys_of(entity.lineage[0]).first_where(other => other != key).map(other => "{other}")
+  written: Text = if other_key is some(other) and @plants(:repeated_key) { other } else { key }
+  "\{{(start + @members(entity.fields, written)).join(", ")}}"
 }
 
 fn Maker.members(edit self, fields: [Field], key: Str = "") -> List<Text> {
-  fields.map(field => {
-    value: Text = if field.role is :key { key } else { @value(field.kind, field) }
+  var members = fields.map(field => {
+    value: Text = if field.role is :key { key } else { @required_value(field.kind, field) }
     "\"{field.name}\": {value}"
   })
+
+  if @plants(:extra_member) { members.push(`"extra": 1`) }
+  members
+}
+
+fn Maker.required_value(edit self, kind: Kind, field: Field) -> Text {
+  if kind is not :optional(_) and @plants(:null_value) { "null" } else { @value(kind, field) }
 }
 
 fn Maker.value(edit self, kind: Kind, field: Field) -> Text {
   match kind {
     :plain(_) | :reference(_) => {
+      if @flawed_leaf(kind, field) is some(flawed) { return flawed }
       choice = @rng.choice(@free_choices(kind, field)) else panic("a value is left")
       @note_use(choice, field)
       choice
@@ -288,18 +324,40 @@ fn Maker.value(edit self, kind: Kind, field: Field) -> Text {
     :list(item) => {
       var items = List<Text>()
       for _ in 0..@list_size(item) {
-        if not @has_run_out(item, field) { items.push(@value(item, field)) }
+        if not @has_run_out(item, field) { items.push(@required_value(item, field)) }
       }
 
       "[{items.join(", ")}]"
     }
     :set(item) => {
-      items = @free_choices(item, field).filter(_ => @rng.chance(0.4))
+      flawed = @flawed_leaf(item, field)
+      var items = @free_choices(item, field).filter(_ => @rng.chance(0.4))
       for choice in items { @note_use(choice, field) }
+      if items.size > 0 and @plants(:repeated_in_set) { items.push(items[0]) }
+      if flawed is some(choice) { items.push(choice) }
 
       "[{items.join(", ")}]"
     }
   }
+}
+
+// Returns a value that the leaf mustn't have, if this is the place for the case's flaw.
+fn Maker.flawed_leaf(edit self, leaf: Kind, field: Field) -> Text? {
+  flaw = try @flaw
+  wrong: List<Text> = match (flaw, leaf) {
+    (:misfit, :plain(plain)) => plain.misfits
+    (:unknown_target, :reference(id)) =>
+      without(@entities[id].key_type.values, @keys_of(@entities[id].lineage[0]))
+    (:wrong_target, :reference(id)) => without(@keys_of(@entities[id].lineage[0]), @keys_of(id))
+    (:repeated_unique, _) => without(@choices(leaf), @free_choices(leaf, field))
+    else => []
+  }
+
+  if not wrong.is_empty() and @plants(flaw) { @rng.choice(wrong) } else { none }
+}
+
+fn without(all: [Text], some_of_them: [Text]) -> List<Text> {
+  all.filter(each => not some_of_them.has(each))
 }
 
 // A long list's positions have more than one digit, and a very long one's don't fit in a byte.

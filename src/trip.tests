@@ -20,6 +20,18 @@ test "any valid objects come back from their rows' JSON, whatever order the rows
   expect lines_of(mapped, rebuild.from_rows(mapped, reread).objects) == case.objects.sorted()
 }
 
+test "objects with one mistake are refused for it, wherever it is" {
+  flaw = each(generated.Flaw.all)
+  cases = List.filled_by(80, seed => generated.make(seed, flaw)).filter(case => case.has_flaw)
+  expect cases.size >= 10
+  for case in cases {
+    var refusal = "accepted"
+    of_model = mapping.compile(case.model).model
+    _ = objects_json.read(of_model, case.objects_json()) catch problem { refusal = problem.message }
+    expect refusal.contains(flaw.words)
+  }
+}
+
 type Damage = remove_row | repeat_row | clear_cell | borrow_cell
 
 test "damaged rows are refused, or else they hold other objects" (seed: Int, damage: Damage) {

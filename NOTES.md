@@ -35,8 +35,9 @@
 - In a family with several concrete types, each entity's table has a `subtype` column. So does a
   reference to a subtype that shares its table with others.
 - In a `concrete` family, a `unique` field that several types share is stored in the table of keys.
-- Deleting a row deletes its subtype's rows and its lists. An object that's referred to can't be
-  deleted.
+- Deleting a row deletes its subtype's rows and its lists. An object that another refers to can't
+  be deleted. One that refers to itself from a list may need that item deleted first, since
+  PostgreSQL can check the reference before the deletion reaches it.
 - Keys on a cycle, and a table's keys to itself, are checked when the transaction commits.
 - The constraints can't see a gap in a list's positions, a missing subtype row, or list rows under
   an absent value or an owner of the wrong subtype. `rebuild` refuses all of those.

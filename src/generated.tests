@@ -3,15 +3,15 @@
 import random
 
 // A mistake that a case can have in just one place, and some words of the message that refuses it.
-pub table Flaw | words: Str {
-  misfit           | "must be"
-  null_value       | "is needed"
-  extra_member     | "isn't allowed here"
-  repeated_key     | "has this key"
-  unknown_target   | "there's no"
-  wrong_target     | " is no "
-  repeated_unique  | "is used twice"
-  repeated_in_set  | "is already in this set"
+pub table Flaw    | words: Str {
+  misfit          | "must be"
+  null_value      | "is needed"
+  extra_member    | "isn't allowed here"
+  repeated_key    | "has this key"
+  unknown_target  | "there's no"
+  wrong_target    | " is no "
+  repeated_unique | "is used twice"
+  repeated_in_set | "is already in this set"
 }
 
 pub data Case { model: Text, objects: List<Text>, has_flaw: Bool }

@@ -1,5 +1,6 @@
 // Runs the SQL on a real PostgreSQL, and rebuilds the objects from what it then holds.
 import fake_net
+import json
 import sql as statements
 import server/db
 import server/test_db
@@ -9,9 +10,11 @@ import ./mapping { Home, Mapping }
 import ./objects_json
 import ./rebuild
 import ./rows_json
+import ./samples { Object }
 import ./schema { Database }
 import ./split
 import ./sql
+import ./values { Shape, Value }
 
 with fake_net.Network = test_db.network(),
   Net = fake_net.FakeNet {},
@@ -218,6 +221,78 @@ test "the constraints refuse the same damaged rows as rebuild, but for those tha
       "both refuse: unique",
       "hidden from constraints",
     ]
+  })
+}
+
+// Deletes the row that has the object's key in its family's first table.
+fn deletion(mapped: Mapping, object: Object) -> Text {
+  table = mapped.tables[mapped.layout.tables_of[object.entity][0]]
+  key = "$key${object.key(mapped.model).json()}$key$::jsonb"
+  "DELETE FROM \"{table.name}\" WHERE to_jsonb(\"{table.columns[0].name}\") = {key};"
+}
+
+fn refers_to_itself(mapped: Mapping, object: Object) -> Bool {
+  entity = mapped.model.entities[object.entity]
+  any at, field in entity.fields { refers_to(mapped, object, field.shape, object.fields[at]) }
+}
+
+fn refers_to(mapped: Mapping, object: Object, shape: Shape, value: Value) -> Bool {
+  match (shape, value) {
+    (:leaf(:reference(entity)), :scalar(key)) =>
+      mapped.model.is_a(object.entity, entity) and key == object.key(mapped.model)
+    (:optional(inner), _) => refers_to(mapped, object, inner, value)
+    (:embedded(members), :embedded(fields)) => any at, member in members {
+      refers_to(mapped, object, member.shape, fields[at])
+    }
+    (:collection(_, item), :items(items)) =>
+      items.any(each => refers_to(mapped, object, item, each))
+    else => false
+  }
+}
+
+// Stops the test unless the tables have as many rows as these.
+fn size_assertion(mapped: Mapping, rows: Database) -> Text {
+  sizes = List.filled_by(
+    rows.size,
+    at => "(SELECT count(*) FROM \"{mapped.tables[at].name}\") = {rows[at].size}",
+  )
+  "ASSERT {sizes.join(" AND ")};"
+}
+
+test "deleting an object deletes all of its rows, unless another object refers to it" {
+  set_time_limit(120s)
+  test_db.connect(connection => with db.Pool = db.new_pool(), db.Db = connection {
+    for seed in 0..case_count / 2 {
+      case = generated.make(seed)
+      mapped = load(case.model, case.objects_json())
+      objects = objects_json.read(mapped.model, case.objects_json()).objects
+      var changes = List<Text>(), expected = List<Text>()
+      for at, object in objects {
+        rest = samples.of(mapped.model, objects[..at] + objects[at + 1..]) catch _ {
+          changes.push(deletion(mapped, object))
+          expected.push("foreign key")
+          continue
+        }
+
+        // NOTES.md leaves this case open.
+        if refers_to_itself(mapped, object) { continue }
+        changes.push(
+          deletion(mapped, object) + size_assertion(mapped, split.into_rows(mapped, rest))
+        )
+        expected.push("accepted")
+      }
+
+      expect (seed, verdicts(changes)) == (seed, expected)
+    }
+  })
+}
+
+test "a text comes back from PostgreSQL, whichever of its characters the SQL has to escape" {
+  codes = List.filled_by(0x2100, at => at + 1) + [0xfeff, 0xffff, 0x1_f600, 0xe_0001, 0x10_ffff]
+  text = codes.map(code => "{Char.of(u32(code)) else panic("it's a character")}").join("")
+  object = "\{\"$type\": \"A\", \"id\": 1, \"note\": {json.quote(text)}}"
+  test_db.connect(connection => with db.Pool = db.new_pool(), db.Db = connection {
+    expect stored_objects(load(`entity A { key id: int, note: text }`, "[{object}]")) == [object]
   })
 }
 

@@ -1,4 +1,6 @@
 // Derives a model's tables, and records where each slot of each field is stored.
+part areas
+
 import ./layout { EntityTable, Layout, PlacedField }
 import ./model { Model }
 import ./names { Names, snake_case }
@@ -23,37 +25,65 @@ pub type Home =
 
 // A row for each item: the key of its owner's row, its position unless it's in a set, and its
 // slots.
-pub data ListTable { table: Size, collection: Collection, homes: List<Home> }
+pub type ListTable {
+  pub readonly table: Size,
+  pub readonly collection: Collection,
+  pub readonly owner_key_size: Size,
+  pub readonly homes: List<Home>,
+  pub readonly area: ProofOnly<Area>,
+}
+  claim are_apart(@homes, @area, @owner_key_size + 1) and @area.first_table == @table + 1
+  // An item can't overwrite its owner's key, or its position. In a set it ends the key itself.
+  claim match @collection {
+    :list => @area.first_column == @owner_key_size + 1
+    :set => @area.first_column == @owner_key_size
+      and @homes.size == 1
+      and column_of(@homes[0]) == @owner_key_size
+  }
 
-pub data StoredField { placed: PlacedField, homes: List<Home> }
+pub type StoredField {
+  pub readonly placed: PlacedField,
+  pub readonly homes: List<Home>,
+  pub readonly area: ProofOnly<Area>,
+}
+  claim are_apart(@homes, @area, 1)
 
 // The first tables are the layout's, in its order, and `stored` has their fields. The lists' tables
 // follow.
-pub data Mapping {
-  model: Model,
-  layout: Layout,
-  tables: List<Table>,
-  stored: List<List<StoredField>>,
+pub type Mapping {
+  pub readonly model: Model,
+  pub readonly layout: Layout,
+  pub readonly tables: List<Table>,
+  pub readonly stored: List<List<StoredField>>,
 }
-
-// How many of a list table's first columns are the key of the row that owns the item.
-pub fn Mapping.owner_key_size(self, list: ListTable) -> Size { @tables[list.table].key_size - 1 }
+  // No two fields share a column or a list's table, and none has a key's or a subtype's column.
+  claim @stored.size == @layout.tables.size and fields_are_apart(@model, @layout, @stored)
 
 pub fn compile(source: Str) -> Mapping {
   of_model = model.compile(source)
-  var builder = Builder { model: of_model, layout: layout.of(of_model) }
-  entity_tables = builder.layout.tables
+  planned = layout.of(of_model)
+  var builder = Builder { model: of_model, layout: planned }
 
   // A field may refer to any entity's table, so they all come first.
-  for table in entity_tables { builder.add_entity_table(table) }
+  for at, table in planned.tables {
+    invariant identical(builder.model, of_model) and builder.drafts.size == at
+    invariant are_begun(of_model, planned.tables[..at], builder.drafts)
+
+    builder.add_entity_table(table)
+  }
+
   var stored = List<List<StoredField>>()
-  for at, table in entity_tables {
-    stored.push(table.fields.map(placed => builder.add_field(at, placed)))
+  for at, table in planned.tables {
+    invariant are_begun(of_model, planned.tables, builder.drafts)
+    invariant stored.size == at and fields_are_apart(of_model, planned, stored)
+    invariant every fields in stored { end_by(fields, builder.drafts.size) }
+
+    stored.push(builder.add_fields(at, table.fields))
   }
 
   Mapping {
-    model: builder.model,
-    layout: builder.layout,
+    model: of_model,
+    layout: planned,
     tables: builder.drafts.map(draft => draft.table),
     stored,
   }
@@ -112,6 +142,10 @@ fn Draft.add_column(edit self, name: Str, kind: Primitive, is_required: Bool, or
 }
 
 fn Builder.add_entity_table(edit self, planned: EntityTable) {
+  claim identical(@model, old @model) and grew(old @drafts, @drafts)
+  claim @drafts.size == old @drafts.size + 1
+  claim are_begun(@model, [planned], @drafts[old @drafts.size..])
+
   entity = @model.entities[planned.entity].name
   key = @model.key_of(planned.entity).name
   stem = snake_case(entity)
@@ -139,6 +173,9 @@ fn Builder.add_entity_table(edit self, planned: EntityTable) {
 
 // `columns` hold an object's key, and may also hold its subtype, which then has to match too.
 fn Builder.refer_to_object(edit self, from: Size, columns: [Size], target: Size, is_owner: Bool) {
+  claim identical(@model, old @model)
+  claim grew(old @drafts, @drafts) and @drafts.size == old @drafts.size
+
   var target_columns: List<Size> = [key_column]
   if columns.size > 1 {
     target_columns.push(subtype_column)
@@ -148,7 +185,33 @@ fn Builder.refer_to_object(edit self, from: Size, columns: [Size], target: Size,
   @drafts[from].table.foreign_keys.push(ForeignKey { columns, target, target_columns, is_owner })
 }
 
+fn Builder.add_fields(edit self, table: Size, fields: [PlacedField]) -> List<StoredField> {
+  proved require table < @drafts.size and @drafts[table].table.key_size == 1
+  claim if succeeds {
+    grew(old @drafts, @drafts)
+      and are_in_order(result, old @drafts[table].table.columns.size, old @drafts.size)
+      and end_by(result, @drafts.size)
+  }
+
+  var stored = List<StoredField>()
+  for placed in fields {
+    invariant grew(old @drafts, @drafts)
+    invariant are_in_order(stored, old @drafts[table].table.columns.size, old @drafts.size)
+    invariant end_by(stored, @drafts.size)
+    invariant every field in stored { field.area.end_column <= @drafts[table].table.columns.size }
+
+    stored.push(@add_field(table, placed))
+  }
+
+  stored
+}
+
 fn Builder.add_field(edit self, table: Size, placed: PlacedField) -> StoredField {
+  proved require table < @drafts.size and @drafts[table].table.key_size == 1
+  claim if succeeds {
+    grew(old @drafts, @drafts) and result.area == added(old @drafts, @drafts, table)
+  }
+
   field = placed.field
   owner = @model.entities[field.declared_by]
   planned = @layout.tables[table]
@@ -173,13 +236,22 @@ fn Builder.add_field(edit self, table: Size, placed: PlacedField) -> StoredField
     fail Mistake { offset: field.offset, message: "{spot.origin} {excess.reason}" }
   }
 
-  StoredField { placed, homes }
+  StoredField { placed, homes, area: proof_only(added(old @drafts, @drafts, table)) }
 }
 
 type TooLarge { reason: Text }
 
 // Returns a home for each of the shape's slots.
 fn Builder.add_shape(edit self, shape: Shape, spot: Spot) -> List<Home> {
+  proved require spot.table < @drafts.size
+  claim if succeeds {
+    grew(old @drafts, @drafts) and are_new(result, old @drafts, @drafts, spot.table)
+  }
+
+  claim if succeeds and shape is :leaf(_) {
+    result.size == 1 and column_of(result[0]) == old @drafts[spot.table].table.columns.size
+  }
+
   match shape {
     :leaf(leaf) => [@add_leaf(leaf, spot, is_optional: false)]
     :optional(:leaf(leaf)) => [@add_leaf(leaf, spot, is_optional: true)]
@@ -192,6 +264,8 @@ fn Builder.add_shape(edit self, shape: Shape, spot: Spot) -> List<Home> {
       prefix = if spot.name.is_empty() { "" } else { "{spot.name}_" }
       var homes = List<Home>()
       for member in members {
+        invariant grew(old @drafts, @drafts) and are_new(homes, old @drafts, @drafts, spot.table)
+
         var member_spot = copy spot
         member_spot.name = prefix + snake_case(member.name)
         member_spot.origin.add(".{member.name}")
@@ -206,6 +280,13 @@ fn Builder.add_shape(edit self, shape: Shape, spot: Spot) -> List<Home> {
 
 // Adds a column that's filled in just the rows that can have its value.
 fn Builder.add_cell(edit self, name: Str, kind: Primitive, spot: Spot, is_optional: Bool) -> Size {
+  claim if succeeds {
+    grew(old @drafts, @drafts)
+      and spot.table < @drafts.size
+      and result == old @drafts[spot.table].table.columns.size
+      and result < @drafts[spot.table].table.columns.size
+  }
+
   edit draft = @drafts[spot.table]
   if draft.table.columns.size >= max_columns {
     fail TooLarge { reason: "takes its table over PostgreSQL's limit of {max_columns} columns" }
@@ -226,6 +307,12 @@ fn Builder.add_cell(edit self, name: Str, kind: Primitive, spot: Spot, is_option
 }
 
 fn Builder.add_leaf(edit self, leaf: Leaf, spot: Spot, is_optional: Bool) -> Home {
+  claim if succeeds {
+    grew(old @drafts, @drafts)
+      and are_new([result], old @drafts, @drafts, spot.table)
+      and column_of(result) == old @drafts[spot.table].table.columns.size
+  }
+
   name = if leaf is :reference(to) { @reference_name(to, spot) } else { spot.name_or("value") }
   column = @add_cell(name, @model.stored_type(leaf), spot, is_optional)
   if spot.is_unique { @drafts[spot.table].table.unique_keys.push([column]) }
@@ -262,6 +349,11 @@ fn Builder.reference_name(self, entity: Size, spot: Spot) -> Text {
 }
 
 fn Builder.add_list_table(edit self, collection: Collection, item: Shape, spot: Spot) -> ListTable {
+  require collection is :list or item is :leaf(_)
+  claim if succeeds {
+    grew(old @drafts, @drafts) and are_new([:list_table(result)], old @drafts, @drafts, spot.table)
+  }
+
   owner = @drafts[spot.table]
   owner_key = owner.table.primary_key()
   if owner_key.size >= max_key_columns {
@@ -299,5 +391,8 @@ fn Builder.add_list_table(edit self, collection: Collection, item: Shape, spot: 
     is_unique: spot.is_unique,
   }
 
-  ListTable { table, collection, homes: @add_shape(item, item_spot) }
+  spec begun = @drafts
+  homes = @add_shape(item, item_spot)
+  spec area = added(begun, @drafts, table)
+  ListTable { table, collection, owner_key_size: owner_key.size, homes, area: proof_only(area) }
 }

@@ -38,7 +38,17 @@ pub fn Model.stored_type(self, leaf: Leaf) -> Primitive {
 
 // Returns whether a row has to say which type its object is.
 pub fn Model.has_subtypes(self, entity: Size) -> Bool {
+  claim result == @is_subtyped(entity)
+
   @entities[@family_of(entity).root].concrete_types.size > 1
+}
+
+// The same for proofs, which need an answer for any number.
+pub spec fn Model.is_subtyped(self, entity: Size) -> Bool {
+  @entities.get(entity) is some(found)
+    and @families.get(found.family) is some(family)
+    and @entities.get(family.root) is some(root)
+    and root.concrete_types.size > 1
 }
 
 pub fn Model.names_of(self, entities: [Size]) -> List<Text> {

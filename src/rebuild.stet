@@ -97,7 +97,7 @@ fn Reader.slots(self, row: Row, homes: [Home]) -> List<Slot> {
 }
 
 fn Reader.item_slots(self, owner: Row, list: ListTable) -> List<List<Slot>> {
-  items = @indexes[list.table].by_owner.get(owner[..@mapped.owner_key_size(list)]) else return []
+  items = @indexes[list.table].by_owner.get(owner[..list.owner_key_size]) else return []
   items.map(at => @slots(@rows[list.table][at], list.homes))
 }
 

@@ -51,7 +51,7 @@ fn Splitter.store(edit self, slots: [Slot], homes: [Home], edit row: Row) {
 }
 
 fn Splitter.add_item_rows(edit self, items: [List<Slot>], list: ListTable, owner: Row) {
-  owner_size = @mapped.owner_key_size(list)
+  owner_size = list.owner_key_size
   for position, slots in items {
     var row = @null_row(list.table)
     for column in 0..owner_size { row[column] = owner[column] }

@@ -58,6 +58,9 @@ pub type Mapping {
 }
   // No two fields share a column or a list's table, and none has a key's or a subtype's column.
   claim @stored.size == @layout.tables.size and fields_are_apart(@model, @layout, @stored)
+  // PostgreSQL can tell every table from the others, and each of a table's columns.
+  claim names.are_distinct(@tables.map(table => table.name))
+  claim every table in @tables { names.are_distinct(table.columns.map(column => column.name)) }
 
 pub fn compile(source: Str) -> Mapping {
   of_model = model.compile(source)
@@ -95,6 +98,7 @@ type Builder {
   table_names: Names = names.for_tables(),
   drafts: List<Draft> = [],
 }
+  claim @table_names.gave(@drafts.map(draft => draft.table.name))
 
 type Draft {
   table: Table,
@@ -103,6 +107,7 @@ type Draft {
   key_names: List<Text>,
   column_names: Names = names.for_columns(),
 }
+  claim @column_names.gave(@table.columns.map(column => column.name))
 
 // The part of a field that's being given columns.
 type Spot {

@@ -32,6 +32,17 @@ pub fn Names.allocate(edit self, wanted: Str) -> Text {
   name
 }
 
+// Whether these names differ, and still would once PostgreSQL had cut them to 63 bytes.
+pub spec fn are_distinct(names: [Text]) -> Bool {
+  every j, name in names {
+    name.size <= 63 and every i in 0..j { names[i] != name }
+  }
+}
+
+pub spec fn Names.gave(self, names: [Text]) -> Bool {
+  are_distinct(names) and names.all(name => @taken.has(name))
+}
+
 // Cuts `stem` so that the suffix fits after it.
 pub fn with_suffix(stem: Str, suffix: Str) -> Text {
   require suffix.size <= max_name_bytes

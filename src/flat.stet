@@ -18,6 +18,21 @@ pub proof fn reads_back(shape: Shape, value: Value) {
   }
 }
 
+// Two values that differ in any way never get the same slots.
+pub proof fn loses_nothing(shape: Shape, a: Value, b: Value) {
+  claim if flatten(shape, a) returns slots {
+    if flatten(shape, b) returns others {
+      if slots == others { a == b }
+    }
+  }
+
+  if flatten(shape, a) returns slots { holds_one_value(shape, slots, a, b) }
+}
+
+proof fn holds_one_value(shape: Shape, slots: [Slot], a: Value, b: Value) {
+  claim if holds(shape, slots, a) and holds(shape, slots, b) { a == b }
+}
+
 // An absent embedded value is never stored like one that's there, however empty that is.
 pub proof fn absent_is_distinct(members: List<Member>, fields: List<Value>) {
   claim if flatten(:optional(:embedded(members)), :absent) returns absent {
@@ -115,12 +130,22 @@ pub fn unflatten(shape: Shape, slots: [Slot]) -> Value? {
   }
 }
 
-// The slots of a value that isn't there.
+// The slots of a value that isn't there: its cells are null, and its lists have no rows.
 fn blank(shape: Shape) -> List<Slot> {
   claim result.size == width_of(shape)
   claim if shape is :leaf(_) { result is [:cell(none)] }
 
-  List.filled(width(shape), Slot.cell(none))
+  match shape {
+    :leaf(_) | :optional(:leaf(_)) => [:cell(none)]
+    :optional(inner) => [Slot.cell(none)] + blank(inner)
+    :embedded(members) => {
+      var slots = List<Slot>()
+      for member in members { slots.append(blank(member.shape)) }
+
+      slots
+    }
+    :collection(_, _) => [:rows([])]
+  }
 }
 
 fn width(shape: Shape) -> Size {

@@ -15,7 +15,7 @@ test "a flag tells an absent value from an empty one" {
 
 test "a flag tells an absent list from an empty one" {
   shape: Shape = :optional(:collection(:list, number))
-  expect flatten(shape, :absent) == [:cell(:bool(false)), :cell(none)]
+  expect flatten(shape, :absent) == [:cell(:bool(false)), :rows([])]
   expect flatten(shape, :items([])) == [:cell(:bool(true)), :rows([])]
 }
 

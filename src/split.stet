@@ -37,8 +37,8 @@ fn Splitter.store(edit self, slots: [Slot], homes: [Home], edit row: Row) {
 
   for at, slot in slots {
     match (slot, homes[at]) {
-      (:cell(none), _) => {}
       (:cell(cell), :column(column)) => row[column] = cell
+      (:cell(none), :typed_reference(column, _, _)) => row[column] = none
       (:cell(some(key)), :typed_reference(column, subtype, family)) => {
         entity = @objects.type_of(family, key) else panic("the references were checked")
         row[column] = key

@@ -56,8 +56,13 @@ pub type Mapping {
   pub readonly tables: List<Table>,
   pub readonly stored: List<List<StoredField>>,
 }
+  // Every field of every concrete entity has its homes in one of that entity's tables.
+  claim @layout.suits(@model)
+  claim @stored.size == @layout.tables.size and every at, fields in @stored {
+    fields.map(field => field.placed) == @layout.tables[at].fields
+  }
   // No two fields share a column or a list's table, and none has a key's or a subtype's column.
-  claim @stored.size == @layout.tables.size and fields_are_apart(@model, @layout, @stored)
+  claim fields_are_apart(@model, @layout, @stored)
   // PostgreSQL can tell every table from the others, and each of a table's columns.
   claim names.are_distinct(@tables.map(table => table.name))
   claim every table in @tables { names.are_distinct(table.columns.map(column => column.name)) }
@@ -79,6 +84,10 @@ pub fn compile(source: Str) -> Mapping {
   for at, table in planned.tables {
     invariant are_begun(of_model, planned.tables, builder.drafts)
     invariant stored.size == at and fields_are_apart(of_model, planned, stored)
+    invariant every t, fields in stored {
+      fields.map(field => field.placed) == planned.tables[t].fields
+    }
+
     invariant every fields in stored { end_by(fields, builder.drafts.size) }
 
     stored.push(builder.add_fields(at, table.fields))
@@ -198,8 +207,11 @@ fn Builder.add_fields(edit self, table: Size, fields: [PlacedField]) -> List<Sto
       and end_by(result, @drafts.size)
   }
 
+  claim if succeeds { result.map(field => field.placed) == fields }
+
   var stored = List<StoredField>()
-  for placed in fields {
+  for at, placed in fields {
+    invariant stored.map(field => field.placed) == fields[..at]
     invariant grew(old @drafts, @drafts)
     invariant are_in_order(stored, old @drafts[table].table.columns.size, old @drafts.size)
     invariant end_by(stored, @drafts.size)
@@ -214,7 +226,9 @@ fn Builder.add_fields(edit self, table: Size, fields: [PlacedField]) -> List<Sto
 fn Builder.add_field(edit self, table: Size, placed: PlacedField) -> StoredField {
   proved require table < @drafts.size and @drafts[table].table.key_size == 1
   claim if succeeds {
-    grew(old @drafts, @drafts) and result.area == added(old @drafts, @drafts, table)
+    grew(old @drafts, @drafts)
+      and result.placed == placed
+      and result.area == added(old @drafts, @drafts, table)
   }
 
   field = placed.field

@@ -43,14 +43,6 @@ pub fn Model.has_subtypes(self, entity: Size) -> Bool {
   @entities[@family_of(entity).root].concrete_types.size > 1
 }
 
-// The same for proofs, which need an answer for any number.
-pub spec fn Model.is_subtyped(self, entity: Size) -> Bool {
-  @entities.get(entity) is some(found)
-    and @families.get(found.family) is some(family)
-    and @entities.get(family.root) is some(root)
-    and root.concrete_types.size > 1
-}
-
 pub fn Model.names_of(self, entities: [Size]) -> List<Text> {
   entities.map(entity => @entities[entity].name)
 }
@@ -245,4 +237,18 @@ fn new_family(declared: syntax.Entity, root: Size, fields: [Field]) -> Family {
   :leaf(:primitive(key_type)) = fields[key_field].shape
     else fail declared.fields[key_field].name.mistake("a key is a plain value, and isn't optional")
   Family { root, strategy: declared.strategy else :joined, key_field, key_type }
+}
+
+// Proofs use these lookups, which have an answer for any number.
+pub spec fn Model.family_number(self, entity: Size) -> Size? { @entities.get(entity)?.family }
+
+pub spec fn Model.key_position(self, entity: Size) -> Size? {
+  @families.get(try @family_number(entity))?.key_field
+}
+
+pub spec fn Model.is_subtyped(self, entity: Size) -> Bool {
+  @family_number(entity) is some(number)
+    and @families.get(number) is some(family)
+    and @entities.get(family.root) is some(root)
+    and root.concrete_types.size > 1
 }

@@ -66,7 +66,7 @@ fn Reader.object(self, top_table: Size, top: Row) -> Object {
     at = @indexes[table].by_key.get(top[..=key_column])
       else fail row_problem(@mapped.tables[table], top, "is missing")
     for stored in @mapped.stored[table] {
-      if model.is_a(entity, stored.placed.field.declared_by) {
+      if stored.placed.belongs_to(model.entities[entity]) {
         fields[stored.placed.position] = @field(table, @rows[table][at], stored)
       }
     }

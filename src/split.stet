@@ -23,7 +23,7 @@ fn Splitter.add_object_row(edit self, table: Size, object: Object) {
   if model.has_subtypes(object.entity) { row[subtype_column] = @subtype_cell(object.entity) }
   for stored in @mapped.stored[table] {
     field = stored.placed.field
-    if not model.is_a(object.entity, field.declared_by) { continue }
+    if not stored.placed.belongs_to(model.entities[object.entity]) { continue }
     slots = flat.flatten(field.shape, object.fields[stored.placed.position])
     @store(slots, stored.homes, edit row)
   }

@@ -9,6 +9,8 @@ import ./values { Leaf, Primitive, Scalar, Shape, Value }
 const type_member = "$type"
 
 pub fn read(model: Model, source: [u8]) -> Samples {
+  claim if succeeds { samples.are_distinct(model, result.objects) }
+
   objects = documents.parse(source, root => root.items().map(node => read_object(model, node)))
   samples.of(model, objects)
 }

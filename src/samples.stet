@@ -14,8 +14,31 @@ pub type Samples {
 }
 
 pub fn Object.key(self, model: Model) -> read Scalar {
+  claim @key_in(model) == result
+
   :scalar(key) = @fields[model.family_of(@entity).key_field] else panic("a key is a scalar")
   key
+}
+
+// The same for proofs, which need an answer for any object.
+pub spec fn Object.key_in(self, model: Model) -> Scalar? {
+  if @fields.get(try model.key_position(@entity)) is some(:scalar(key)) { key } else { none }
+}
+
+fn Object.fits(self, model: Model) -> Bool {
+  model.entities.get(@entity) is some(entity)
+    and not entity.is_abstract
+    and @fields.size == entity.fields.size
+}
+
+// Whether each object has a concrete type's fields, and a key that no other in its family has.
+pub spec fn are_distinct(model: Model, objects: [Object]) -> Bool {
+  every j, object in objects {
+    object.fits(model) and object.key_in(model) is not none and every i in 0..j {
+      model.family_number(objects[i].entity) != model.family_number(object.entity)
+        or objects[i].key_in(model) != object.key_in(model)
+    }
+  }
 }
 
 // Names the object for a message, as in `Book "b-1"`.
@@ -26,6 +49,12 @@ pub fn Object.label(self, model: Model) -> Text {
 pub fn Samples.type_of(self, family: Size, key: Scalar) -> Size? { @types.get((family, key)) }
 
 pub fn of(model: Model, take objects: List<Object>) -> Samples {
+  require objects.all(object => object.fits(model))
+
+  // No object is dropped or changed.
+  claim if succeeds { is_permutation(result.objects, old objects) }
+  claim if succeeds { are_distinct(model, result.objects) }
+
   objects.sort_by(object => (model.entities[object.entity].family, object.key(model).sort_key()))
   var types = Map<(Size, Scalar), Size>()
   for object in objects {

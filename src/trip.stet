@@ -14,6 +14,7 @@ pub data Trip { rows: Database, rebuilt: List<Object> }
 
 // The objects are valid, so a failure here is a bug in the mapping.
 pub fn make(mapped: Mapping, objects: Samples) -> Trip {
+  proved require samples.are_distinct(mapped.model, objects.objects)
   claim if succeeds { result.rebuilt == objects.objects }
 
   rows = split.into_rows(mapped, objects)

@@ -5,10 +5,22 @@ import ./rows_json
 import ./samples { Object, Samples }
 import ./schema { Database, Row, Table }
 import ./split
+import ./storage
 import ./values { Problem, Scalar, Value }
 
 // Fails unless the rows are exactly those of some valid objects, so that nothing in them is lost.
 pub fn from_rows(mapped: Mapping, rows: Database) -> Samples {
+  require rows.size == mapped.tables.size
+  claim if succeeds {
+    samples.are_distinct(mapped.model, result.objects)
+      and storage.stores(mapped, result.objects, rows)
+  }
+
+  // No row or cell is dropped, added or mended.
+  claim if succeeds {
+    if split.into_rows(mapped, result) returns again { storage.have_same_rows(again, rows) }
+  }
+
   indexes = List.filled_by(rows.size, table => index(mapped.tables[table], rows[table]))
   reader = Reader { mapped, rows, indexes }
   var objects = List<Object>()
@@ -18,7 +30,10 @@ pub fn from_rows(mapped: Mapping, rows: Database) -> Samples {
   }
 
   rebuilt = samples.of(mapped.model, objects)
-  for table, expected in split.into_rows(mapped, rebuilt) { reader.check_rows_are(table, expected) }
+  again = split.into_rows(mapped, rebuilt)
+  for table, expected in again { reader.check_rows_are(table, expected) }
+
+  proof storage.order_is_ignored(mapped, rebuilt.objects, again, rows)
   rebuilt
 }
 
@@ -104,14 +119,24 @@ fn Reader.item_slots(self, owner: Row, list: ListTable) -> List<List<Slot>> {
 // This finds whatever reading passed over, such as a gap in a list, a row with no owner, or a cell
 // of a value that's absent.
 fn Reader.check_rows_are(self, at: Size, expected: [Row]) {
+  claim if succeeds {
+    at < @rows.size and storage.are_same_set(expected, @rows[at])
+  }
+
   table = @mapped.tables[at]
   var is_expected = List.filled(@rows[at].size, false)
   for row in expected {
+    invariant every position, is_found in is_expected {
+      not is_found or expected.has(@rows[at][position])
+    }
+
     position =
       @indexes[at].by_key.get(row[..table.key_size]) else fail row_problem(table, row, "is missing")
     is_expected[position] = true
+    found = @rows[at][position]
+    if found.size != row.size { panic("a row has a cell for each column") }
     for column, cell in row {
-      if @rows[at][position][column] != cell {
+      if found[column] != cell {
         name = table.columns[column].name
         fail row_problem(table, row, "should have {rows_json.write_cell(cell)} in {name}")
       }

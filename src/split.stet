@@ -14,13 +14,16 @@ pub fn into_rows(mapped: Mapping, objects: Samples) -> Database {
   // Each object has a row with its key, its subtype and its cells in each of its tables. Each list
   // has a row for each item, numbered from 0, and no others.
   claim storage.stores(mapped, objects.objects, result)
+  claim result.size == mapped.tables.size
 
   var splitter = Splitter { mapped, objects, rows: List.filled(mapped.tables.size, List<Row>()) }
   for at, object in objects.objects {
     invariant is_split_up_to(mapped, objects.objects, splitter.rows, at, 0)
+    invariant splitter.rows.size == mapped.tables.size
 
     for step, table in mapped.layout.tables_of[object.entity] {
       invariant is_split_up_to(mapped, objects.objects, splitter.rows, at, step)
+      invariant splitter.rows.size == mapped.tables.size
 
       spec before = splitter.rows
       splitter.add_object_row(table, object)

@@ -170,28 +170,6 @@ spec fn has_fields(
     }
 }
 
-proof fn keeps_field(
-  mapped: Mapping,
-  before: Database,
-  after: Database,
-  stored: StoredField,
-  object: Object,
-) {
-  require storage.has_field_lists(mapped, before, stored, object)
-  require storage.agree(
-    before,
-    after,
-    stored.area.first_table,
-    stored.area.end_table,
-    key_of(mapped, object),
-  )
-  claim storage.has_field_lists(mapped, after, stored, object)
-
-  if storage.has_field(mapped, object, stored) and storage.slots_of(object, stored) is some(slots) {
-    storage.keeps_lists(before, after, key_of(mapped, object), stored.homes, slots, stored.area, 1)
-  }
-}
-
 proof fn adds_field(
   mapped: Mapping,
   start: Database,
@@ -218,7 +196,7 @@ proof fn adds_field(
 
   prove every i in 0..at { storage.has_field_cells(mapped, row, fields[i], object) }
   prove every i in 0..at { storage.has_field_lists(mapped, after, fields[i], object) } by {
-    keeps_field(mapped, before, after, fields[i], object)
+    storage.keeps_field(mapped, before, after, fields[i], object)
   }
 }
 
@@ -265,7 +243,7 @@ proof fn ends_part(
   prove every stored in mapped.stored[table] {
     storage.has_field_lists(mapped, after, stored, object)
   } by {
-    keeps_field(mapped, before, after, stored, object)
+    storage.keeps_field(mapped, before, after, stored, object)
   }
 }
 
@@ -320,7 +298,7 @@ proof fn leaves_other_part(
       storage.has_field_lists(mapped, after, stored, other)
     }
   } by {
-    keeps_field(mapped, before, after, stored, other)
+    storage.keeps_field(mapped, before, after, stored, other)
   }
 }
 

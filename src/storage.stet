@@ -208,3 +208,47 @@ pub proof fn keeps_lists(
     keeps_list(a, b, key, home, slots[at])
   }
 }
+
+pub proof fn keeps_field(
+  mapped: Mapping,
+  before: Database,
+  after: Database,
+  stored: StoredField,
+  object: Object,
+) {
+  require has_field_lists(mapped, before, stored, object)
+  require agree(
+    before,
+    after,
+    stored.area.first_table,
+    stored.area.end_table,
+    key_of(mapped, object),
+  )
+  claim has_field_lists(mapped, after, stored, object)
+
+  if has_field(mapped, object, stored) and slots_of(object, stored) is some(slots) {
+    keeps_lists(before, after, key_of(mapped, object), stored.homes, slots, stored.area, 1)
+  }
+}
+
+// Whether each table has the same rows in both, in any order.
+pub spec fn have_same_rows(a: Database, b: Database) -> Bool {
+  a.size == b.size and every table, rows in a { are_same_set(rows, b[table]) }
+}
+
+pub spec fn are_same_set<T: Exact + Equal>(a: [T], b: [T]) -> Bool {
+  a.all(item => b.has(item)) and b.all(item => a.has(item))
+}
+
+pub proof fn order_is_ignored(mapped: Mapping, objects: [Object], a: Database, b: Database) {
+  require stores(mapped, objects, a), have_same_rows(a, b)
+  claim stores(mapped, objects, b)
+
+  prove every object in objects {
+    every table in tables_of(mapped, object) {
+      every stored in fields_in(mapped, table) { has_field_lists(mapped, b, stored, object) }
+    }
+  } by {
+    keeps_field(mapped, a, b, stored, object)
+  }
+}

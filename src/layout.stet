@@ -182,10 +182,6 @@ fn Layout.check_fields_of(self, model: Model, id: Size) {
     invariant every position, is_set in is_stored { not is_set or @has_field(model, id, position) }
 
     for placed in @tables[table].fields {
-      invariant every position, is_set in is_stored {
-        not is_set or @has_field(model, id, position)
-      }
-
       if placed.belongs_to(entity) { is_stored[placed.position] = true }
     }
   }

@@ -75,7 +75,6 @@ pub fn compile(source: Str) -> Mapping {
   // A field may refer to any entity's table, so they all come first.
   for at, table in planned.tables {
     invariant identical(builder.model, of_model) and builder.drafts.size == at
-    invariant are_begun(of_model, planned.tables[..at], builder.drafts)
 
     builder.add_entity_table(table)
   }
@@ -210,10 +209,7 @@ fn Builder.add_fields(edit self, table: Size, fields: [PlacedField]) -> List<Sto
   claim if succeeds { result.map(field => field.placed) == fields }
 
   var stored = List<StoredField>()
-  for at, placed in fields {
-    invariant stored.map(field => field.placed) == fields[..at]
-    invariant grew(old @drafts, @drafts)
-    invariant are_in_order(stored, old @drafts[table].table.columns.size, old @drafts.size)
+  for placed in fields {
     invariant end_by(stored, @drafts.size)
     invariant every field in stored { field.area.end_column <= @drafts[table].table.columns.size }
 
@@ -283,8 +279,6 @@ fn Builder.add_shape(edit self, shape: Shape, spot: Spot) -> List<Home> {
       prefix = if spot.name.is_empty() { "" } else { "{spot.name}_" }
       var homes = List<Home>()
       for member in members {
-        invariant grew(old @drafts, @drafts) and are_new(homes, old @drafts, @drafts, spot.table)
-
         var member_spot = copy spot
         member_spot.name = prefix + snake_case(member.name)
         member_spot.origin.add(".{member.name}")

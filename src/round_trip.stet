@@ -141,7 +141,6 @@ proof fn same_list(rows: Database, key: [Scalar?], home: Home, a: Slot, b: Slot)
     has_keys(rows, key, list, items, others)
     has_keys(rows, key, list, others, items)
     same_members_sorted(keys, other_keys, (cell, later) => storage.is_less(cell, later))
-    prove items.size == others.size
     prove every at, item in items { item == others[at] } by {
       prove keys[at] == other_keys[at]
       if rows_in(rows, list.table).first_where(row => storage.is_item_row(row, key, list, at, item))

@@ -19,11 +19,9 @@ pub fn into_rows(mapped: Mapping, objects: Samples) -> Database {
   var splitter = Splitter { mapped, objects, rows: List.filled(mapped.tables.size, List<Row>()) }
   for at, object in objects.objects {
     invariant is_split_up_to(mapped, objects.objects, splitter.rows, at, 0)
-    invariant splitter.rows.size == mapped.tables.size
 
     for step, table in mapped.layout.tables_of[object.entity] {
       invariant is_split_up_to(mapped, objects.objects, splitter.rows, at, step)
-      invariant splitter.rows.size == mapped.tables.size
 
       spec before = splitter.rows
       splitter.add_object_row(table, object)
@@ -89,10 +87,11 @@ fn Splitter.store(
   claim adds_under(old @rows, @rows, area.first_table, area.end_table, key)
 
   for at, slot in slots {
-    invariant is_same_outside(old row, row, area)
-    invariant every i in 0..at { has_cell(row, homes[i], slots[i]) }
-    invariant every i in 0..at { has_list(@rows, key, homes[i], slots[i]) }
-    invariant adds_under(old @rows, @rows, area.first_table, area.end_table, key)
+    // The slots so far stay stored, since the homes that are left are apart from theirs.
+    invariant every i in 0..at {
+      has_cell(row, homes[i], slots[i]) and has_list(@rows, key, homes[i], slots[i])
+    }
+
     invariant every i in at..homes.size {
       if homes[i] is :list_table(list) { is_unused(@rows, list.table, list.area.end_table, key) }
     }
@@ -148,8 +147,6 @@ fn is_ascending(items: [List<Slot>]) -> Bool {
   claim if result { storage.are_in_order(:set, items) }
 
   for at in 1..items.size {
-    invariant storage.are_in_order(:set, items[..min(at, items.size)])
-
     ([:cell(previous)], [:cell(cell)]) = (items[at - 1], items[at]) else return false
     if not is_less(previous, cell) { return false }
   }

@@ -194,7 +194,6 @@ proof fn adds_field(
 
   claim has_fields(mapped, start, after, row, fields[..at + 1], object)
 
-  prove every i in 0..at { storage.has_field_cells(mapped, row, fields[i], object) }
   prove every i in 0..at { storage.has_field_lists(mapped, after, fields[i], object) } by {
     storage.keeps_field(mapped, before, after, fields[i], object)
   }
@@ -284,16 +283,6 @@ proof fn leaves_other_part(
   }
 
   prove every stored in mapped.stored[other_table] {
-    storage.agree(
-      before,
-      after,
-      stored.area.first_table,
-      stored.area.end_table,
-      key_of(mapped, other),
-    )
-  }
-
-  prove every stored in mapped.stored[other_table] {
     if storage.has_field_lists(mapped, before, stored, other) {
       storage.has_field_lists(mapped, after, stored, other)
     }
@@ -321,7 +310,6 @@ proof fn takes_a_step(
 
   claim is_split_up_to(mapped, objects, after, at, step + 1)
 
-  prove storage.has_only(mapped, objects, after)
   prove every i, other in objects {
     every j, other_table in storage.tables_of(mapped, other) {
       if i != at or j != step {

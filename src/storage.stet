@@ -173,22 +173,6 @@ pub proof fn keeps_list(a: Database, b: Database, key: [Scalar?], home: Home, sl
   require has_list(a, key, home, slot)
   require if home is :list_table(list) { agree(a, b, list.table, list.area.end_table, key) }
   claim has_list(b, key, home, slot)
-
-  if home is :list_table(list) and slot is :rows(items) {
-    prove every at, item in items {
-      has_lists(b, key + [item_key(list.collection, at, item)], list.homes, item)
-    } by {
-      keeps_lists(
-        a,
-        b,
-        key + [item_key(list.collection, at, item)],
-        list.homes,
-        item,
-        list.area,
-        list.owner_key_size + 1,
-      )
-    }
-  }
 }
 
 pub proof fn keeps_lists(

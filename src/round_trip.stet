@@ -5,7 +5,7 @@ import ./flat { Slot }
 import ./mapping { Home, ListTable, Mapping, StoredField }
 import ./rebuild
 import ./samples { Object, Samples }
-import ./schema { Database }
+import ./schema { Database, is_less }
 import ./split
 import ./storage {
   has_cells, has_list, has_lists, is_object_row, item_key, rows_in, stores, tables_of,
@@ -60,6 +60,7 @@ proof fn same_type(mapped: Mapping, table: Size, row: [Scalar?], a: Object, b: O
   claim a.entity == b.entity and a.key_in(mapped.model) == b.key_in(mapped.model)
 }
 
+// `a` has its rows, and `b` is the one of the stored objects that has its key.
 proof fn same_object(mapped: Mapping, rows: Database, objects: [Object], a: Object, b: Object) {
   require samples.are_distinct(mapped.model, objects), stores(mapped, objects, rows), objects.has(b)
   require samples.are_distinct(mapped.model, [a])
@@ -140,7 +141,7 @@ proof fn same_list(rows: Database, key: [Scalar?], home: Home, a: Slot, b: Slot)
     spec (keys, other_keys) = (keys_of(list, items), keys_of(list, others))
     has_keys(rows, key, list, items, others)
     has_keys(rows, key, list, others, items)
-    same_members_sorted(keys, other_keys, (cell, later) => storage.is_less(cell, later))
+    same_members_sorted(keys, other_keys, (cell, later) => is_less(cell, later))
     prove every at, item in items { item == others[at] } by {
       prove keys[at] == other_keys[at]
       if rows_in(rows, list.table).first_where(row => storage.is_item_row(row, key, list, at, item))

@@ -39,6 +39,11 @@ pub type Row = List<Scalar?>
 // The rows of each of a schema's tables.
 pub type Database = List<List<Row>>
 
+// Orders the cells of one column. A null comes neither before nor after anything.
+pub fn is_less(cell: Scalar?, other: Scalar?) -> Bool {
+  cell is some(a) and other is some(b) and a.sort_key() < b.sort_key()
+}
+
 pub fn Table.primary_key(self) -> List<Size> { List.filled_by(@key_size, column => column) }
 
 pub fn creation_plan(tables: [Table]) -> order.Plan {

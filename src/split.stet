@@ -4,8 +4,8 @@ part splitting
 import ./flat { Slot }
 import ./mapping { Area, Home, ListTable, Mapping, StoredField, key_column, subtype_column }
 import ./samples { Object, Samples }
-import ./schema { Database, Row }
-import ./storage { has_cell, has_cells, has_list, has_lists, is_less, item_key, key_of, rows_in }
+import ./schema { Database, Row, is_less }
+import ./storage { has_cell, has_cells, has_list, has_lists, item_key, key_of, rows_in }
 import ./values { Scalar }
 
 pub fn into_rows(mapped: Mapping, objects: Samples) -> Database {
@@ -66,7 +66,8 @@ fn Splitter.add_object_row(edit self, table: Size, object: Object) {
   proof ends_part(@mapped, old @rows, before, @rows, added, table, object)
 }
 
-// Puts cells in `row`, which already has its owner's key, and a list's rows in their own table.
+// Puts cells in `row`, and a list's rows in their own table. `key` is the row's primary key, which
+// it has already, unless it's a set's item.
 fn Splitter.store(
   edit self,
   slots: [Slot],

@@ -3,7 +3,7 @@
 import ./flat { Slot }
 import ./mapping { Home, ListTable, Mapping, StoredField, column_of }
 import ./samples { Object }
-import ./schema { Database, Row }
+import ./schema { Database, Row, is_less }
 import ./syntax { Collection }
 import ./values { Scalar }
 
@@ -126,14 +126,11 @@ pub spec fn are_in_order(collection: Collection, items: [List<Slot>]) -> Bool {
   }
 }
 
-pub fn is_less(cell: Scalar?, other: Scalar?) -> Bool {
-  cell is some(a) and other is some(b) and a.sort_key() < b.sort_key()
-}
-
 pub spec fn has_field(mapped: Mapping, object: Object, stored: StoredField) -> Bool {
   mapped.model.entities.get(object.entity) is some(entity) and stored.placed.belongs_to(entity)
 }
 
+// It's none if the object has no such field, or if its value has another shape.
 pub spec fn slots_of(object: Object, stored: StoredField) -> [Slot]? {
   value = try object.fields.get(stored.placed.position)
   if flat.flatten(stored.placed.field.shape, value) returns slots { return slots }

@@ -40,7 +40,8 @@
   PostgreSQL can check the reference before the deletion reaches it.
 - Keys on a cycle, and a table's keys to itself, are checked when the transaction commits.
 - The constraints can't see a gap in a list's positions, a missing subtype row, or list rows under
-  an absent value or an owner of the wrong subtype. `rebuild` refuses all of those.
+  an absent value or an owner of the wrong subtype. Nor do they refuse a decimal that's NaN, or a
+  date outside the years 1 to 9999. `rebuild` refuses all of those.
 - In `rebuild`'s rows, a table that's left out or null is empty, and a column that's left out is
   null.
 - Only the first mistake is reported, and nothing else is printed.

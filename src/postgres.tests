@@ -143,6 +143,20 @@ test "the constraints refuse rows that no valid object would have" {
   })
 }
 
+test "rebuild refuses the numbers and dates that only PostgreSQL has" {
+  change = each(
+    `UPDATE cash SET amount = 'NaN';`,
+    `UPDATE person SET born = 'infinity';`,
+    `UPDATE person SET born = '10000-01-01';`,
+    `UPDATE person SET born = '0001-01-01 BC';`,
+  )
+  test_db.connect(connection => with db.Pool = db.new_pool(), db.Db = connection {
+    mapped = load(shop_model, shop_objects)
+    run(change)
+    expect stored_objects(mapped) fails values.Problem { .. }
+  })
+}
+
 // Returns the table that owns each list's table.
 fn owner_tables(mapped: Mapping) -> Map<Int, Int> {
   var owners = Map<Int, Int>()

@@ -64,22 +64,41 @@ them. See examples/shop.rows.json.
 
 ## What's proved, and what isn't
 
-**Proved**
-- A field's value that's been flattened to cells and item rows reads back the same, with its lists
-  in order, and an absent embedded value is never flattened like one that's there. Putting those
-  cells in tables, numbering the items and finding an object's subtype are only tested.
-- The code that hands out names never gives one twice, or one so long that PostgreSQL would cut it.
-  That every table and column gets its name there is only tested.
+**Proved,** for every model. A proof says nothing about a run that panics.
+- If `rebuild` accepts the rows that `split` made, in any order, it returns the very objects that
+  were split. None is lost or added, each has the same subtype, values and list order, and an absent
+  embedded value never trades places with an empty one (src/round_trip.stet). This uses the first
+  four checks below. That `rebuild` does accept those rows is only tested. So is reading and
+  writing JSON and SQL, since the proof begins and ends with objects and rows in memory.
+- `split` gives an object a row in each of its tables, with its key, its subtype and its cells. A
+  list gets a row for each item, numbered from 0, and no others (src/storage.stet). Which tables a
+  strategy gives an object, and the subtype that's stored beside a reference, are only tested.
+- No two fields, or parts of one, share a column or a list's table, or take the column of a key, a
+  subtype or a position. A set's item is the end of its row's key, by design.
+- No two tables have the same name, nor do two columns of one table, and no name is so long that
+  PostgreSQL would cut it. The names of keys, and avoiding PostgreSQL's own names, are only tested.
 
-**Checked on every run**
-- The plan creates each table once, after any that it's created with a key to, and two tables that
-  refer to each other both have those keys added afterwards. This is proved from a check, made on
-  every run, of how the tables were grouped. Writing the plan as SQL is only tested.
+**Checked on every run.** Each check is proved to establish its rule, and stops the run otherwise.
+- Each field of each concrete entity is in one of its tables, no two entities have the same name,
+  and a table that several types share has a subtype column.
+- A set's items are in ascending order when they're stored.
+- `rebuild` only succeeds if its objects split into exactly the rows that it was given, so it drops
+  and mends nothing.
+- No two objects of a family have the same key.
 - `check` only succeeds if the rebuilt objects equal the samples.
-- `rebuild` only succeeds if its objects split into exactly the rows that it was given.
+- The plan creates each table once, after any that it's created with a key to, and two tables that
+  refer to each other both have those keys added afterwards. What's checked is how the tables were
+  grouped. Writing the plan as SQL is only tested.
 
 **Tested**
-- The whole trip, on generated models with every strategy and with names that collide.
-- On a real PostgreSQL: that the SQL runs, that it accepts the rows, that the objects come back from
-  it, and that the example's constraints refuse wrong rows.
-- That invalid models, invalid objects and damaged rows are refused.
+- The whole trip, on generated models. They have every strategy, keys of every type, name and
+  position, decimals of 1 to 18 digits, every kind of `unique` field, lists of up to 300 items, and
+  names that collide. A script takes 50,000 objects, and a list as long, through the built program.
+- On a real PostgreSQL, with 100 of those models: that the SQL runs, that it accepts the rows, and
+  that the objects come back from it. With a row or a cell damaged, the constraints refuse just what
+  `rebuild` does, but for the mistakes that NOTES.md says they can't see. With 50 of them, deleting
+  an object deletes all of its rows, and is refused if another object refers to it.
+- That generated objects with one planted mistake are refused for it: a value that doesn't fit, a
+  missing or extra field, a reference to nothing or to the wrong type, or a repeated key, unique
+  value or set item.
+- That invalid models and damaged rows are refused.

@@ -327,3 +327,13 @@ test "a key's name isn't cut down to the one that PostgreSQL gives a check" {
     expect create(model).tables.size == 1
   })
 }
+
+test "many tables can be created whose names are only told apart by their ends" {
+  lists = List.filled_by(100, at => "f{at.zero_pad(2)}: list<int>").join(" ")
+
+  // The lists' tables want names of just 63 bytes, or ones that have to be cut and numbered.
+  model = "entity {"A".repeat(each(59, 70))} \{ key id: int {lists} }"
+  test_db.connect(connection => with db.Pool = db.new_pool(), db.Db = connection {
+    expect create(model).tables.size == 101
+  })
+}

@@ -66,6 +66,8 @@ pub type Mapping {
   // PostgreSQL can tell every table from the others, and each of a table's columns.
   claim names.are_distinct(@tables.map(table => table.name))
   claim every table in @tables { names.are_distinct(table.columns.map(column => column.name)) }
+  // It names an array type after each table, with an underscore in front, and needn't cut that.
+  claim every table in @tables { 1 + table.name.size <= 63 }
 
 pub fn compile(source: Str) -> Mapping {
   of_model = model.compile(source)

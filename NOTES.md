@@ -28,10 +28,11 @@
   text can't have a NUL. A decimal comes back with all of its places, as in 24.50.
 - A list or a set that isn't optional has to be given, even if it's empty.
 - Objects are printed in order of family and key, and a set's items in ascending order.
-- SQL names are in snake_case and always quoted. One that's taken gets `_2`, `_3` and so on, one
-  over 63 bytes is cut, and a table's that begins with `pg_` gets `t_` in front. If two subtypes in
-  one table have a field of the same name, each column begins with its subtype's name. A comment
-  beside each column says which field it holds. A key's name is cut ahead of its `_pkey` or `_key`.
+- SQL names are in snake_case and always quoted. One that's taken gets `_2`, `_3` and so on. A
+  table's is cut to 62 bytes, and gets `t_` in front if it begins with `pg_`. Others are cut to 63,
+  a key's ahead of its `_pkey` or `_key`. If two subtypes in one table have a field of the same
+  name, each column begins with its subtype's name. A comment beside each column says which field it
+  holds.
 - In a family with several concrete types, each entity's table has a `subtype` column. So does a
   reference to a subtype that shares its table with others.
 - In a `concrete` family, a `unique` field that several types share is stored in the table of keys.

@@ -109,6 +109,7 @@ type Builder {
   drafts: List<Draft> = [],
 }
   claim @table_names.gave(@drafts.map(draft => draft.table.name))
+  claim @table_names.max_bytes < 63
 
 type Draft {
   table: Table,

@@ -3,10 +3,19 @@
 // PostgreSQL silently cuts a longer name, which could make two names the same.
 const max_name_bytes = 63
 
-// The names that are in use among a schema's tables, or among one table's columns.
-pub type Names { pub readonly taken: Set<Text> = Set() }
+// The names that are in use among a schema's tables and keys, or among one table's columns.
+pub type Names {
+  pub readonly taken: Set<Text> = Set(),
+  pub readonly max_bytes: Size = max_name_bytes,
+}
+  claim @max_bytes <= 63
 
-pub fn for_tables() -> Names { Names {} }
+// PostgreSQL puts an underscore before a table's name to name its array type. If that had to be
+// cut, it could run out of names for them.
+pub fn for_tables() -> Names { Names { max_bytes: max_name_bytes - 1 } }
+
+// A key's index can't have the name of a table.
+pub fn for_keys(tables: [Text]) -> Names { Names { taken: Set.of(tables) } }
 
 // Every PostgreSQL table has these columns already.
 pub fn for_columns() -> Names {
@@ -20,12 +29,12 @@ pub fn Names.allocate(edit self, wanted: Str) -> Text {
   // No name is given out twice, and none is long enough for PostgreSQL to cut it.
   claim not (old @taken).has(result)
   claim @taken.has(result) and @taken.has_all(old @taken)
-  claim result.size <= 63
+  claim result.size <= @max_bytes
 
-  var name: Text = wanted.first_bytes(max_name_bytes), number = 1
+  var name: Text = wanted.first_bytes(@max_bytes), number = 1
   while @taken.has(name) {
     number += 1
-    name = with_suffix(wanted, "_{number}")
+    name = @with_suffix(wanted, "_{number}")
   }
 
   @taken.add(name)
@@ -40,15 +49,15 @@ pub spec fn are_distinct(names: [Text]) -> Bool {
 }
 
 pub spec fn Names.gave(self, names: [Text]) -> Bool {
-  are_distinct(names) and names.all(name => @taken.has(name))
+  are_distinct(names) and names.all(name => @taken.has(name) and name.size <= @max_bytes)
 }
 
 // Cuts `stem` so that the suffix fits after it.
-pub fn with_suffix(stem: Str, suffix: Str) -> Text {
-  require suffix.size <= max_name_bytes
-  claim result.size <= 63 and result.ends_with(suffix)
+pub fn Names.with_suffix(self, stem: Str, suffix: Str) -> Text {
+  require suffix.size <= @max_bytes
+  claim result.size <= @max_bytes and result.ends_with(suffix)
 
-  stem.first_bytes(max_name_bytes - suffix.size) + suffix
+  stem.first_bytes(@max_bytes - suffix.size) + suffix
 }
 
 // Turns "OrderLine" into "order_line", and "HTTPServer" into "http_server".

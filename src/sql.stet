@@ -9,8 +9,7 @@ pub fn definitions(tables: [Table]) -> Text {
 
   // A key's index shares its name with the tables. If PostgreSQL chose it, it could take the name
   // of a table that's still to come.
-  var taken = names.for_tables()
-  for table in tables { _ = taken.allocate(table.name) }
+  var taken = names.for_keys(tables.map(table => table.name))
 
   var statements = List<Text>(), late_keys = List<Text>()
   for at in plan.order {
@@ -79,13 +78,13 @@ fn type_name(kind: Primitive) -> Text {
 // The constraints that involve no other table. A key's name keeps its suffix when it's cut, or it
 // could end in _check, like the names that PostgreSQL gives the checks.
 fn own_constraints(table: Table, edit taken: names.Names) -> List<Text> {
-  primary_name = quoted(taken.allocate(names.with_suffix(table.name, "_pkey")))
+  primary_name = quoted(taken.allocate(taken.with_suffix(table.name, "_pkey")))
   var constraints: List<Text> = [
     "CONSTRAINT {primary_name} PRIMARY KEY {column_list(table, table.primary_key())}",
   ]
   for key in table.unique_keys {
     stem = "{table.name}_{table.columns[key[key.size - 1]].name}"
-    name = taken.allocate(names.with_suffix(stem, "_key"))
+    name = taken.allocate(taken.with_suffix(stem, "_key"))
     constraints.push("CONSTRAINT {quoted(name)} UNIQUE {column_list(table, key)}")
   }
 

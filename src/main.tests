@@ -108,6 +108,26 @@ test "check shows the rows, and the objects that came back" with scenarios {
   })
 }
 
+test "check shows which invisible character a text has" with scenarios {
+  with_tool(() => {
+    write_file("m", `entity A { key id: text }`)
+    objects = `[{"$type": "A", "id": "a\u200e"}, {"$type": "A", "id": "a\u200f"}]`
+    expect run_command("check m -", input: objects).stdout == `
+      a: Each A.
+        id
+        "a\u200e"
+        "a\u200f"
+
+      Rebuilt from those rows:
+        {"$type": "A", "id": "a\u200e"}
+        {"$type": "A", "id": "a\u200f"}
+
+      2 objects became 2 rows in 1 table, and came back the same.
+
+      `
+  })
+}
+
 test "a reader that goes away ends the tool with 141" with scenarios {
   with_tool(() => {
     process = start_command("tables shop.model")

@@ -1,3 +1,4 @@
+import json
 import random
 import ./generated
 import ./values { Scalar }
@@ -18,6 +19,29 @@ test "any valid objects come back from their rows' JSON, whatever order the rows
 
   reread = rows_json.read(mapped.tables, rows_json.write(mapped.tables, rows))
   expect lines_of(mapped, rebuild.from_rows(mapped, reread).objects) == case.objects.sorted()
+}
+
+// Expects the text's cell and its object to be safe to print, and to read back as that text.
+fn expect_shown(text: Str) {
+  mapped = mapping.compile(`entity A { key id: text }`)
+  objects = objects_json.read(mapped.model, "[\{\"$type\": \"A\", \"id\": {json.quote(text)}}]")
+  report = make(mapped, objects).report(mapped)
+  expect report.chars.all(char => char == '\n' or not char.is_unsafe_to_print())
+
+  lines = report.lines()
+  expect json.decode<Text>(lines[2]) == text
+  expect objects_json.read(mapped.model, "[{lines[5]}]").objects == objects.objects
+}
+
+test "the report shows any text exactly, and safely" (text: Text) {
+  expect_shown(text.replace("\0", ""))
+}
+
+test "the report shows every character exactly, and safely" {
+  for start in 1..=0x10_ffff by 0x1000 {
+    chars = List.filled_by(0x1000, at => start + at).filter_map(code => Char.of(u32(code)))
+    expect_shown(chars.map(char => "{char}").join(""))
+  }
 }
 
 test "objects with one mistake are refused for it, wherever it is" {

@@ -306,7 +306,8 @@ test "a text comes back from PostgreSQL, whichever of its characters the SQL has
   text = codes.map(code => "{Char.of(u32(code)) else panic("it's a character")}").join("")
   object = "\{\"$type\": \"A\", \"id\": 1, \"note\": {json.quote(text)}}"
   test_db.connect(connection => with db.Pool = db.new_pool(), db.Db = connection {
-    expect stored_objects(load(`entity A { key id: int, note: text }`, "[{object}]")) == [object]
+    stored = stored_objects(load(`entity A { key id: int, note: text }`, "[{object}]"))
+    expect stored.size == 1 and json.parse(stored[0]).root().equals(json.parse(object).root())
   })
 }
 

@@ -1,5 +1,4 @@
 // Takes sample objects to rows and back, and shows both ends.
-import printf
 import unicode
 import ./mapping { Mapping }
 import ./objects_json
@@ -35,7 +34,7 @@ pub fn Trip.report(self, mapped: Mapping) -> Text {
 
   text.add("Rebuilt from those rows:\n")
   for object in @rebuilt {
-    text.add("  {printf.replace_control_chars(objects_json.write_object(mapped.model, object))}\n")
+    text.add("  {objects_json.write_object(mapped.model, object)}\n")
   }
 
   objects = @rebuilt.size.with_noun("object", "objects")
@@ -46,7 +45,7 @@ pub fn Trip.report(self, mapped: Mapping) -> Text {
 
 fn show_table(table: Table, rows: [Row]) -> Text {
   lines = [table.columns.map(column => column.name)]
-    + rows.map(row => row.map(cell => printf.replace_control_chars(rows_json.write_cell(cell))))
+    + rows.map(row => row.map(cell => rows_json.write_cell(cell)))
   grid = unicode.format_table(lines, List.filled(table.columns.size, unicode.Align.left))
   "{table.name}: {table.purpose}\n" + grid.lines().map(line => "  {line}\n").join("")
 }

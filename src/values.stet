@@ -34,7 +34,7 @@ pub fn Scalar.json(self) -> Text {
   match self {
     :int(number) => "{number}"
     :bool(flag) => "{flag}"
-    :text(text) => json.quote(text)
+    :text(text) => quote(text)
     :date(date) => "\"{date}\""
     :decimal(units, 0) => "{units}"
     :decimal(units, places) => {
@@ -43,6 +43,27 @@ pub fn Scalar.json(self) -> Text {
       "{if units < 0 { "-" } else { "" }}{digits[..point]}.{digits[point..]}"
     }
   }
+}
+
+// JSON allows some characters that a terminal would act on, such as direction marks. Those are
+// escaped too.
+fn quote(text: Str) -> Text {
+  quoted = json.quote(text)
+  if not quoted.chars.any(char => char.is_unsafe_to_print()) { return quoted }
+
+  var safe = ""
+  for char in quoted.chars {
+    if char.is_unsafe_to_print() { safe.add(escaped(Int(char))) } else { safe.push_char(char) }
+  }
+
+  safe
+}
+
+// An escape has 16 bits, so a larger code takes a surrogate pair.
+fn escaped(code: Int) -> Text {
+  if code <= 0xffff { return "\\u{code.hex(4)}" }
+  excess = code - 0x1_0000
+  "\\u{(0xd800 + excess / 0x400).hex(4)}\\u{(0xdc00 + excess % 0x400).hex(4)}"
 }
 
 // Orders scalars of one type.

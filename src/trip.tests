@@ -44,6 +44,22 @@ test "the report shows every character exactly, and safely" {
   }
 }
 
+// The report on an object for each of these texts, which aren't in their table's last column.
+fn report_on(notes: [Text]) -> Text {
+  mapped = mapping.compile(`entity A { key id: int, note: text, n: int }`)
+  objects = List.filled_by(
+    notes.size,
+    at => "\{\"$type\": \"A\", \"id\": {at}, \"note\": {json.quote(notes[at])}, \"n\": 7}",
+  )
+  make(mapped, objects_json.read(mapped.model, "[{objects.join(",")}]")).report(mapped)
+}
+
+test "a long text is shown whole, and doesn't widen the other rows" {
+  long = "x".repeat(1000)
+  expect report_on(["a", long, "日本語"]).lines()[1..5]
+    == ["  id  note      n", "  0   \"a\"       7", "  1   \"{long}\"  7", "  2   \"日本語\"  7"]
+}
+
 test "objects with one mistake are refused for it, wherever it is" {
   flaw = each(generated.Flaw.all)
   cases = List.filled_by(80, seed => generated.make(seed, flaw)).filter(case => case.has_flaw)

@@ -60,6 +60,13 @@ test "a long text is shown whole, and doesn't widen the other rows" {
     == ["  id  note      n", "  0   \"a\"       7", "  1   \"{long}\"  7", "  2   \"日本語\"  7"]
 }
 
+test "the report's size is in proportion to the objects'" (sizes: List<u16>) {
+  report = report_on(sizes.map(size => "x".repeat(size)))
+
+  // Each text is shown twice: in its row, and in its object.
+  expect report.size <= 200 + sizes.sum(size => 200 + 2 * Int(size))
+}
+
 test "objects with one mistake are refused for it, wherever it is" {
   flaw = each(generated.Flaw.all)
   cases = List.filled_by(80, seed => generated.make(seed, flaw)).filter(case => case.has_flaw)

@@ -29,6 +29,8 @@
 - A list or a set that isn't optional has to be given, even if it's empty.
 - Objects are printed in order of family and key, and a set's items in ascending order.
 - A text's control characters and direction marks are printed as escapes, such as `\u200f`.
+- `check` lines up cells that are up to 80 characters wide. A wider one is shown whole, and pushes
+  the rest of its row along.
 - SQL names are in snake_case and always quoted. One that's taken gets `_2`, `_3` and so on. A
   table's is cut to 62 bytes, and gets `t_` in front if it begins with `pg_`. Others are cut to 63,
   a key's ahead of its `_pkey` or `_key`. If two subtypes in one table have a field of the same

@@ -9,6 +9,9 @@ import ./schema { Database, Row, Table }
 import ./split
 import ./values { Problem }
 
+// A wider cell pushes the rest of its own row along, and doesn't widen the other rows.
+const max_column_width = 80
+
 pub data Trip { rows: Database, rebuilt: List<Object> }
 
 // The objects are valid, so a failure here is a bug in the mapping.
@@ -46,6 +49,27 @@ pub fn Trip.report(self, mapped: Mapping) -> Text {
 fn show_table(table: Table, rows: [Row]) -> Text {
   lines = [table.columns.map(column => column.name)]
     + rows.map(row => row.map(cell => rows_json.write_cell(cell)))
-  grid = unicode.format_table(lines, List.filled(table.columns.size, unicode.Align.left))
-  "{table.name}: {table.purpose}\n" + grid.lines().map(line => "  {line}\n").join("")
+  widths = List.filled_by(table.columns.size, column => column_width(lines, column))
+
+  var text = "{table.name}: {table.purpose}\n"
+  for line in lines {
+    last = line.size - 1
+    for column in 0..last {
+      text.add("  {unicode.pad_end(line[column], widths[column])}")
+    }
+
+    text.add("  {line[last]}\n")
+  }
+
+  text
+}
+
+fn column_width(lines: [List<Text>], column: Int) -> Int {
+  var widest = 0
+  for line in lines {
+    width = unicode.display_width(line[column])
+    if width <= max_column_width { widest = max(widest, width) }
+  }
+
+  widest
 }

@@ -33,6 +33,17 @@ test "a mistake in a model has its line and column" with scenarios {
   })
 }
 
+test "a model means the same, however its lines end" with scenarios {
+  line_end = each("\n", "\r\n", "\r")
+  with_tool(() => {
+    write_file("m", shop_model.replace("\n", line_end))
+    expect run_command("tables m") == CommandResult { stdout: shop_sql }
+
+    write_file("bad", "entity A \{ // A comment.{line_end}  key id: number\n}")
+    expect run_command("tables bad") == failed(1, "bad:2:11: there's no type `number`")
+  })
+}
+
 test "split prints the example's rows" with scenarios {
   with_tool(() => {
     expect run_command("split shop.model shop.json") == CommandResult { stdout: shop_rows }

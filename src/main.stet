@@ -39,10 +39,12 @@ table Cause   | exit_code: u8 {
 data Failure { cause: Cause, message: Text }
 
 fn read_model(file: cli.File) -> Mapping {
-  source = io.read_text(file.path()) catch e {
+  text = io.read_text(file.path()) catch e {
     fail Failure { cause: :unreadable, message: e.unquoted() }
   }
 
+  // The scanner only ends a comment, or counts a line, at LF.
+  source = text.replace("\r\n", "\n").replace("\r", "\n")
   mapping.compile(source) catch mistake {
     at = scan.position(source, mistake.offset)
     fail Failure {

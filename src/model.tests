@@ -26,6 +26,27 @@ test "a value can be embedded twice, but not in itself" {
     == "A contains itself, so it has to be an entity"
 }
 
+// Declares V0, V1 and so on. Each has this many fields of the next, and the last one's are ints.
+fn nested_values(field_counts: [Int]) -> Text {
+  var source = ""
+  for level, count in field_counts {
+    inner = if level + 1 < field_counts.size { "V{level + 1}" } else { "int" }
+    written = ["{inner}", "{inner}?", "list<{inner}>"][level % 3]
+    fields = List.filled_by(count, at => "f{at}: {written}")
+    source.add("value V{level} \{ {fields.join(", ")} }\n")
+  }
+
+  source
+}
+
+const too_large = "V0 has over 10000 fields, counting those of the values in it"
+const too_deep = "V0 has values nested over 100 deep"
+
+test "a value that doubles at each level, or nests very deep, is refused" {
+  expect mistake_in(nested_values(List.filled(15, 2))) == too_large
+  expect mistake_in(nested_values(List.filled(500, 1))) == too_deep
+}
+
 test "names are declared once, and have to exist" {
   expect mistake_in(`value A {} entity A { key id: int }`) == "`A` is declared twice"
   expect mistake_in(`value A { x: int, x: int }`) == "`x` is declared twice"

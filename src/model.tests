@@ -47,6 +47,22 @@ test "a value that doubles at each level, or nests very deep, is refused" {
   expect mistake_in(nested_values(List.filled(500, 1))) == too_deep
 }
 
+type FieldCount = Int where 1 <= it <= 15
+
+test "a value is refused just if it expands to over 10,000 fields" (counts: [FieldCount; 4]) {
+  [a, b, c, d] = counts
+  total = a + a * b + a * b * c + a * b * c * d
+  expect mistake_in(nested_values([a, b, c, d])) == if total > 10_000 { too_large } else { "none" }
+}
+
+test "a value can be at its limits, however often it's used" {
+  entity = `entity A { key id: int, a: V0, b: V0 }`
+  expect mistake_in(nested_values([100, 99]) + entity) == "none"
+  expect mistake_in(nested_values([73, 136])) == too_large  // That's 10,001.
+  expect mistake_in(nested_values(List.filled(100, 1)) + entity) == "none"
+  expect mistake_in(nested_values(List.filled(101, 1))) == too_deep
+}
+
 test "names are declared once, and have to exist" {
   expect mistake_in(`value A {} entity A { key id: int }`) == "`A` is declared twice"
   expect mistake_in(`value A { x: int, x: int }`) == "`x` is declared twice"

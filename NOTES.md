@@ -24,6 +24,8 @@
 - A model is refused if a table would have over 1,600 columns, or if lists nest over 31 deep, since
   PostgreSQL couldn't create it. So is a value that contains itself, and an abstract entity with no
   concrete subtype.
+- A value has at most 10,000 fields, counting those of the values in it, and values nest at most 100
+  deep.
 - An `int` has 64 bits, a decimal has at most 18 digits, a date is in the years 1 to 9999, and a
   text can't have a NUL. A decimal comes back with all of its places, as in 24.50.
 - A list or a set that isn't optional has to be given, even if it's empty.

@@ -2,6 +2,11 @@
 import ./syntax { Name, Strategy }
 import ./values { Leaf, Member, Primitive, Shape }
 
+// A value is copied out wherever it's used, so without these limits a few lines could fill the
+// memory or the stack.
+const max_value_fields = 10_000
+const max_value_depth = 100
+
 // `offset` is where the model's text declares it.
 pub data Field { name: Text, shape: Shape, is_unique: Bool, declared_by: Size, offset: Size }
 
@@ -135,6 +140,8 @@ type Scope {
   entities: Map<Text, Int>,
   value_types: Map<Text, syntax.ValueType>,
   enclosing: Set<Text> = Set(),
+  // How many fields the outermost of those has so far, counting those of the values in it.
+  field_count: Size = 0,
 }
 
 fn Scope.resolve(edit self, written: syntax.Type, field: Name) -> Shape {
@@ -162,7 +169,7 @@ fn Scope.resolve_name(edit self, name: Name) -> Shape {
   }
 
   check_distinct(value_type.fields.map(field => field.name))
-  @enclosing.add(name.text)
+  @enter(value_type)
   var members = List<Member>()
   for field in value_type.fields {
     if field.role is not :plain {
@@ -174,6 +181,24 @@ fn Scope.resolve_name(edit self, name: Name) -> Shape {
 
   _ = @enclosing.swap_remove(name.text)
   :embedded(members)
+}
+
+fn Scope.enter(edit self, value_type: syntax.ValueType) {
+  if @enclosing.is_empty() { @field_count = 0 }
+  @enclosing.add(value_type.name.text)
+  @field_count += value_type.fields.size
+  if @enclosing.size > max_value_depth {
+    fail @too_large("values nested over {max_value_depth} deep")
+  }
+
+  if @field_count > max_value_fields {
+    fail @too_large("over {max_value_fields} fields, counting those of the values in it")
+  }
+}
+
+fn Scope.too_large(self, excess: Str) -> syntax.Mistake {
+  outermost = @value_types[@enclosing.keys()[0]].name
+  outermost.mistake("{outermost.text} has {excess}")
 }
 
 fn Model.add_entity(edit self, declared: syntax.Entity, edit scope: Scope) {

@@ -43,7 +43,7 @@ const too_large = "V0 has over 10000 fields, counting those of the values in it"
 const too_deep = "V0 has values nested over 100 deep"
 
 test "a value that doubles at each level, or nests very deep, is refused" {
-  expect mistake_in(nested_values(List.filled(15, 2))) == too_large
+  expect mistake_in(nested_values(List.filled(each(15, 60), 2))) == too_large
   expect mistake_in(nested_values(List.filled(500, 1))) == too_deep
 }
 

@@ -86,3 +86,11 @@ test "a name that's taken gets a number, even if it's only the same once it's cu
   expect names.allocate("a".repeat(70)) == "a".repeat(63)
   expect names.allocate("a".repeat(71)) == "a".repeat(61) + "_2"
 }
+
+test "many names that are alike are numbered in turn, without trying each number again" {
+  var names = for_tables()
+  _ = names.allocate("a".repeat(70))
+  for number in 2..=50_000 {
+    expect names.allocate("a".repeat(70) + "{number}").ends_with("a_{number}")
+  }
+}

@@ -7,6 +7,8 @@ const max_name_bytes = 63
 pub type Names {
   pub readonly taken: Set<Text> = Set(),
   pub readonly max_bytes: Size = max_name_bytes,
+  // The last number that each name was given, so that the next search can start there.
+  last_numbers: Map<Text, Int> = Map(),
 }
   claim @max_bytes <= 63
 
@@ -31,12 +33,14 @@ pub fn Names.allocate(edit self, wanted: Str) -> Text {
   claim @taken.has(result) and @taken.has_all(old @taken)
   claim result.size <= @max_bytes
 
-  var name: Text = wanted.first_bytes(@max_bytes), number = 1
+  stem = wanted.first_bytes(@max_bytes)
+  var name: Text = stem, number = @last_numbers.get(stem) else 1
   while @taken.has(name) {
     number += 1
-    name = @with_suffix(wanted, "_{number}")
+    name = @with_suffix(stem, "_{number}")
   }
 
+  if number > 1 { @last_numbers[stem] = number }
   @taken.add(name)
   name
 }

@@ -301,6 +301,17 @@ test "deleting an object deletes all of its rows, unless another object refers t
   })
 }
 
+test "objects whose lists refer to each other can be deleted together" {
+  test_db.connect(connection => with db.Pool = db.new_pool(), db.Db = connection {
+    _ = load(
+      `entity A { key id: int, friends: list<A> }`,
+      `[{"$type": "A", "id": 1, "friends": [2]}, {"$type": "A", "id": 2, "friends": [1]}]`,
+    )
+    expect verdict(`DELETE FROM a WHERE id = 1`) == "foreign key"
+    expect verdict(`DELETE FROM a`) == "accepted"
+  })
+}
+
 test "a text comes back from PostgreSQL, whichever of its characters the SQL has to escape" {
   codes = List.filled_by(0x2100, at => at + 1) + [0xfeff, 0xffff, 0x1_f600, 0xe_0001, 0x10_ffff]
   text = codes.map(code => "{Char.of(u32(code)) else panic("it's a character")}").join("")

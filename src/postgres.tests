@@ -14,7 +14,7 @@ import ./samples { Object }
 import ./schema { Database }
 import ./split
 import ./sql
-import ./values { Shape, Value }
+import ./values
 
 with fake_net.Network = test_db.network(),
   Net = fake_net.FakeNet {},
@@ -238,30 +238,22 @@ test "the constraints refuse the same damaged rows as rebuild, but for those tha
   })
 }
 
-// Deletes the row that has the object's key in its family's first table.
-fn deletion(mapped: Mapping, object: Object) -> Text {
-  table = mapped.tables[mapped.layout.tables_of[object.entity][0]]
-  key = "$key${object.key(mapped.model).json()}$key$::jsonb"
-  "DELETE FROM \"{table.name}\" WHERE to_jsonb(\"{table.columns[0].name}\") = {key};"
+// Deletes some of one family's objects from its first table, in one statement.
+fn deletion(mapped: Mapping, objects: [Object]) -> Text {
+  table = mapped.tables[mapped.layout.tables_of[objects[0].entity][0]]
+  keys = objects.map(object => "$key${object.key(mapped.model).json()}$key$::jsonb").join(", ")
+  "DELETE FROM \"{table.name}\" WHERE to_jsonb(\"{table.columns[0].name}\") IN ({keys});"
 }
 
-fn refers_to_itself(mapped: Mapping, object: Object) -> Bool {
-  entity = mapped.model.entities[object.entity]
-  any at, field in entity.fields { refers_to(mapped, object, field.shape, object.fields[at]) }
-}
-
-fn refers_to(mapped: Mapping, object: Object, shape: Shape, value: Value) -> Bool {
-  match (shape, value) {
-    (:leaf(:reference(entity)), :scalar(key)) =>
-      mapped.model.is_a(object.entity, entity) and key == object.key(mapped.model)
-    (:optional(inner), _) => refers_to(mapped, object, inner, value)
-    (:embedded(members), :embedded(fields)) => any at, member in members {
-      refers_to(mapped, object, member.shape, fields[at])
-    }
-    (:collection(_, item), :items(items)) =>
-      items.any(each => refers_to(mapped, object, item, each))
-    else => false
+// Each object by itself, and all of each family's.
+fn groups_to_delete(mapped: Mapping, objects: [Object]) -> List<List<Object>> {
+  var groups = List<List<Object>>()
+  for object in objects { groups.push([object]) }
+  for family in 0..mapped.model.families.size {
+    groups.push(objects.filter(object => mapped.model.entities[object.entity].family == family))
   }
+
+  groups
 }
 
 // Stops the test unless the tables have as many rows as these.
@@ -273,7 +265,7 @@ fn size_assertion(mapped: Mapping, rows: Database) -> Text {
   "ASSERT {sizes.join(" AND ")};"
 }
 
-test "deleting an object deletes all of its rows, unless another object refers to it" {
+test "deleting objects deletes all of their rows, unless one that's left refers to them" {
   set_time_limit(120s)
   test_db.connect(connection => with db.Pool = db.new_pool(), db.Db = connection {
     for seed in 0..case_count / 2 {
@@ -281,17 +273,15 @@ test "deleting an object deletes all of its rows, unless another object refers t
       mapped = load(case.model, case.objects_json())
       objects = objects_json.read(mapped.model, case.objects_json()).objects
       var changes = List<Text>(), expected = List<Text>()
-      for at, object in objects {
-        rest = samples.of(mapped.model, objects[..at] + objects[at + 1..]) catch _ {
-          changes.push(deletion(mapped, object))
+      for group in groups_to_delete(mapped, objects) {
+        rest = samples.of(mapped.model, objects.filter(object => not group.has(object))) catch _ {
+          changes.push(deletion(mapped, group))
           expected.push("foreign key")
           continue
         }
 
-        // NOTES.md leaves this case open.
-        if refers_to_itself(mapped, object) { continue }
         changes.push(
-          deletion(mapped, object) + size_assertion(mapped, split.into_rows(mapped, rest))
+          deletion(mapped, group) + size_assertion(mapped, split.into_rows(mapped, rest))
         )
         expected.push("accepted")
       }

@@ -42,9 +42,8 @@
   reference to a subtype that shares its table with others.
 - In a `concrete` family, a `unique` field that several types share is stored in the table of keys.
 - Deleting a row deletes its subtype's rows and its lists. An object that another refers to can't
-  be deleted. One that refers to itself from a list may need that item deleted first, since
-  PostgreSQL can check the reference before the deletion reaches it.
-- Keys on a cycle, and a table's keys to itself, are checked when the transaction commits.
+  be deleted, unless that one is deleted too.
+- Keys on a cycle, and references within one family, are checked when the transaction commits.
 - The constraints can't see a gap in a list's positions, a missing subtype row, or list rows under
   an absent value or an owner of the wrong subtype. Nor do they refuse a decimal that's NaN, or a
   date outside the years 1 to 9999. `rebuild` refuses all of those.

@@ -46,6 +46,16 @@ pub fn is_less(cell: Scalar?, other: Scalar?) -> Bool {
 
 pub fn Table.primary_key(self) -> List<Size> { List.filled_by(@key_size, column => column) }
 
+// Returns the table at the top of the family whose objects this one's rows are parts of.
+pub fn top_of(tables: [Table], table: Int) -> Int {
+  var top = table
+  while tables[top].foreign_keys.first_where(key => key.is_owner) is some(owner) {
+    top = owner.target
+  }
+
+  top
+}
+
 pub fn creation_plan(tables: [Table]) -> order.Plan {
   order.plan(tables.map(table => table.foreign_keys.map(key => Int(key.target))))
 }

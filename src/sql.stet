@@ -17,7 +17,7 @@ pub fn definitions(tables: [Table]) -> Text {
     var constraints = own_constraints(table, edit taken)
     for key in table.foreign_keys {
       timing = plan.timing(at, key.target)
-      clause = foreign_key(table, key, tables[key.target], timing)
+      clause = foreign_key(table, key, tables[key.target], is_deferred(tables, at, key, timing))
       match timing {
         :with_table | :to_itself => constraints.push(clause)
         :afterwards => late_keys.push("ALTER TABLE {quoted(table.name)} ADD {clause};\n")
@@ -111,13 +111,20 @@ fn expression(table: Table, condition: Condition) -> Text {
   }
 }
 
-fn foreign_key(table: Table, key: ForeignKey, target: Table, timing: Timing) -> Text {
+// Returns whether a table's key has to wait for the end of the transaction to be checked.
+fn is_deferred(tables: [Table], table: Int, key: ForeignKey, timing: Timing) -> Bool {
+  // Rows on a cycle can't be inserted in any order that suits every key.
+  if timing is not :with_table { return true }
+
+  // A deletion may reach a row's target before the row, if both are parts of one family.
+  not key.is_owner and schema.top_of(tables, table) == schema.top_of(tables, key.target)
+}
+
+fn foreign_key(table: Table, key: ForeignKey, target: Table, defers: Bool) -> Text {
   var clause = "FOREIGN KEY {column_list(table, key.columns)} "
     + "REFERENCES {quoted(target.name)} {column_list(target, key.target_columns)}"
   if key.is_owner { clause.add(" ON DELETE CASCADE") }
-
-  // Rows on a cycle can't be inserted in any order that suits every key.
-  if timing is not :with_table { clause.add(" DEFERRABLE INITIALLY DEFERRED") }
+  if defers { clause.add(" DEFERRABLE INITIALLY DEFERRED") }
   clause
 }
 

@@ -21,6 +21,11 @@ pub fn from_rows(mapped: Mapping, rows: Database) -> Samples {
     if split.into_rows(mapped, result) returns again { storage.have_same_rows(again, rows) }
   }
 
+  // Nor are two copies of a row taken for one.
+  claim if succeeds {
+    every table in rows { storage.has_no_repeats(table) }
+  }
+
   indexes = List.filled_by(rows.size, table => index(mapped.tables[table], rows[table]))
   reader = Reader { mapped, rows, indexes }
   var objects = List<Object>()
@@ -120,7 +125,9 @@ fn Reader.item_slots(self, owner: Row, list: ListTable) -> List<List<Slot>> {
 // of a value that's absent.
 fn Reader.check_rows_are(self, at: Size, expected: [Row]) {
   claim if succeeds {
-    at < @rows.size and storage.are_same_set(expected, @rows[at])
+    at < @rows.size
+      and storage.are_same_set(expected, @rows[at])
+      and storage.has_no_repeats(@rows[at])
   }
 
   table = @mapped.tables[at]
@@ -128,6 +135,13 @@ fn Reader.check_rows_are(self, at: Size, expected: [Row]) {
   for row in expected {
     invariant every position, is_found in is_expected {
       not is_found or expected.has(@rows[at][position])
+    }
+
+    // A row is found by its key, so only one of two equal rows could be.
+    invariant every position, is_found in is_expected {
+      not is_found
+        or (table.key_size <= @rows[at][position].size
+          and @indexes[at].by_key.get(@rows[at][position][..table.key_size]) == position)
     }
 
     position =

@@ -217,6 +217,12 @@ pub spec fn have_same_rows(a: Database, b: Database) -> Bool {
   a.size == b.size and every table, rows in a { are_same_set(rows, b[table]) }
 }
 
+pub spec fn has_no_repeats(rows: [Row]) -> Bool {
+  every j, row in rows {
+    every i in 0..j { rows[i] != row }
+  }
+}
+
 pub spec fn are_same_set<T: Exact + Equal>(a: [T], b: [T]) -> Bool {
   a.all(item => b.has(item)) and b.all(item => a.has(item))
 }

@@ -7,25 +7,31 @@
   their own, and objects and rows are JSON.
 - **Who picks an object's key?** The model does: each family has one `key` field, which the samples
   fill in. There are no generated keys, and no keys of several fields.
+- **Should a sample that's too large for PostgreSQL be refused?** Today `check` passes it, and the
+  INSERT then fails. That happens to a key, a unique text or a set's item of over about 2,700 bytes,
+  counting an item's owner's key, and to a row of over 8 KB, such as 1,100 ints or 460 texts of 20
+  letters. Refusing by size would also refuse texts that PostgreSQL compresses and accepts.
+- **Should the constraints refuse NaN, and dates outside the years 1 to 9999?** Today only `rebuild`
+  does, and `split` never writes them. It would take a CHECK on every decimal and date column.
+- **Are the limits on a value high enough?** The spec has none. A value can have 10,000 fields,
+  counting those of the values in it, and values can nest 100 deep. Without limits, a model of a few
+  lines could fill the memory.
 
 ## Rules that must always hold
 1. Every valid object comes back from its rows with the same subtype, values and list order.
 2. An absent embedded value never turns into one whose fields are all empty, or the other way.
 3. The SQL runs from top to bottom: nothing refers to a table that doesn't exist yet, and tables
    that refer to each other get their linking constraints after both exist.
-4. The database accepts the rows of valid objects.
+4. The database accepts the rows of valid objects, up to its limits on bytes.
 5. Two things never share a table or a column because their names are alike.
 6. A sample or a row that doesn't fit the model is refused. It's never rounded, dropped or mended.
 
 ## Other rules
-- Rule 4 stops at PostgreSQL's limits on bytes, which aren't checked here, since they depend on its
-  compression. It may refuse a key or a unique text of over 2,700 bytes, or a row that's over 8 KB
-  without its long texts.
 - A model is refused if a table would have over 1,600 columns, or if lists nest over 31 deep, since
   PostgreSQL couldn't create it. So is a value that contains itself, and an abstract entity with no
   concrete subtype.
-- A value has at most 10,000 fields, counting those of the values in it, and values nest at most 100
-  deep.
+- All input and output is UTF-8, and the SQL leaves it to the client to tell PostgreSQL so. A
+  model's lines can end in LF, CR LF or CR.
 - An `int` has 64 bits, a decimal has at most 18 digits, a date is in the years 1 to 9999, and a
   text can't have a NUL. A decimal comes back with all of its places, as in 24.50.
 - A list or a set that isn't optional has to be given, even if it's empty.

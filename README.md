@@ -14,7 +14,8 @@ The program itself never connects to a database.
 
 Objects or rows can be `-`, for standard input. The exit code is 1 if the model, the objects or the
 rows are refused, 2 for a wrong command line or a file that can't be read, 3 if output was lost, and
-4 if `check` finds that valid objects didn't come back, which would be a bug in tablemap.
+4 if `check` finds that valid objects didn't come back, which would be a bug in tablemap. A
+closed pipe, as with `| head`, ends it quietly with 141.
 
 ## Models
 
@@ -72,23 +73,25 @@ them. See examples/shop.rows.json.
   writing JSON and SQL, since the proof begins and ends with objects and rows in memory.
 - `split` gives an object a row in each of its tables, with its key, its subtype and its cells. A
   list gets a row for each item, numbered from 0, and no others (src/storage.stet). Which tables a
-  strategy gives an object, and the subtype that's stored beside a reference, are only tested.
+  strategy gives an object, and the subtype that's stored beside a reference, are only tested. So is
+  that no row is made twice, and that the cells of an absent value or of another subtype are null.
 - No two fields, or parts of one, share a column or a list's table, or take the column of a key, a
   subtype or a position. A set's item is the end of its row's key, by design.
 - No two tables have the same name, nor do two columns of one table, and no name is so long that
-  PostgreSQL would cut it. The names of keys, and avoiding PostgreSQL's own names, are only tested.
+  PostgreSQL would cut it, or the name of a table's array type. The names of keys, and avoiding
+  PostgreSQL's own names, are only tested.
 
 **Checked on every run.** Each check is proved to establish its rule, and stops the run otherwise.
 - Each field of each concrete entity is in one of its tables, no two entities have the same name,
   and a table that several types share has a subtype column.
 - A set's items are in ascending order when they're stored.
-- `rebuild` only succeeds if its objects split into exactly the rows that it was given, so it drops
-  and mends nothing.
+- `rebuild` only succeeds if its objects split into exactly the rows that it was given, and none of
+  those is there twice. So it drops and mends nothing.
 - No two objects of a family have the same key.
 - `check` only succeeds if the rebuilt objects equal the samples.
 - The plan creates each table once, after any that it's created with a key to, and two tables that
   refer to each other both have those keys added afterwards. What's checked is how the tables were
-  grouped. Writing the plan as SQL is only tested.
+  grouped. Listing each table's keys for the plan, and writing it as SQL, are only tested.
 
 **Tested**
 - The whole trip, on generated models. They have every strategy, keys of every type, name and
@@ -97,8 +100,10 @@ them. See examples/shop.rows.json.
 - On a real PostgreSQL, with 100 of those models: that the SQL runs, that it accepts the rows, and
   that the objects come back from it. With a row or a cell damaged, the constraints refuse just what
   `rebuild` does, but for the mistakes that NOTES.md says they can't see. With 50 of them, deleting
-  an object deletes all of its rows, and is refused if another object refers to it.
+  an object or a whole family deletes all of its rows, and is refused just if an object that's left
+  refers to it.
 - That generated objects with one planted mistake are refused for it: a value that doesn't fit, a
   missing or extra field, a reference to nothing or to the wrong type, or a repeated key, unique
   value or set item.
 - That invalid models and damaged rows are refused.
+- That `check` shows every text exactly, in a report that one long text doesn't blow up.

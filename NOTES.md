@@ -1,49 +1,44 @@
 # Notes
 
 ## Open questions about the spec
-- **Which database?** The spec names none. The SQL is PostgreSQL's, which can add a constraint to a
-  table that exists, as the spec needs. SQLite can't.
-- **How are models and samples written?** The spec doesn't say. Models are in a small language of
-  their own, and objects and rows are JSON.
-- **Who picks an object's key?** The model does: each family has one `key` field, which the samples
-  fill in. There are no generated keys, and no keys of several fields.
-- **Should a sample that's too large for PostgreSQL be refused?** Today `check` passes it, and the
-  INSERT then fails. That happens to a key, a unique text or a set's item of over about 2,700 bytes,
-  counting an item's owner's key, and to a row of over 8 KB, such as 1,100 ints or 460 texts of 20
-  letters. Refusing by size would also refuse texts that PostgreSQL compresses and accepts.
-- **Should the constraints refuse NaN, and dates outside the years 1 to 9999?** Today only `rebuild`
-  does, and `split` never writes them. It would take a CHECK on every decimal and date column.
-- **Are the limits on a value high enough?** The spec has none. A value can have 10,000 fields,
-  counting those of the values in it, and values can nest 100 deep. Without limits, a model of a few
-  lines could fill the memory.
+None.
 
 ## Rules that must always hold
-1. Every valid object comes back from its rows with the same subtype, values and list order.
+1. Every valid object comes back from its rows with the same subtype, values and list order, and
+   with any inverse fields that it gave.
 2. An absent embedded value never turns into one whose fields are all empty, or the other way.
 3. The SQL runs from top to bottom: nothing refers to a table that doesn't exist yet, and tables
    that refer to each other get their linking constraints after both exist.
 4. The database accepts the rows of valid objects, up to its limits on bytes.
 5. Two things never share a table or a column because their names are alike.
 6. A sample or a row that doesn't fit the model is refused. It's never rounded, dropped or mended.
+7. The two ends of a relationship never disagree: an object is in an inverse field exactly when it's
+   of the field's type, or a subtype, and refers to the field's owner along the field's path.
+8. Adding an inverse field changes no table, constraint or row.
 
 ## Other rules
 - A model is refused if a table would have over 1,600 columns, or if lists nest over 31 deep, since
   PostgreSQL couldn't create it. So is a value that contains itself, and an abstract entity with no
   concrete subtype.
+- A value can have 10,000 fields, counting those of the values in it, and values can nest 100 deep.
+- After a field's type, `inverse` begins the next field unless `of` follows it. An inverse field
+  can't have the name of another field, stored or inverse, that its entity declares or inherits.
 - All input and output is UTF-8, and the SQL leaves it to the client to tell PostgreSQL so. A
   model's lines can end in LF, CR LF or CR.
 - An `int` has 64 bits, a decimal has at most 18 digits, a date is in the years 1 to 9999, and a
   text can't have a NUL. A decimal comes back with all of its places, as in 24.50.
-- A list or a set that isn't optional has to be given, even if it's empty.
+- A stored list or set that isn't optional has to be given, even if it's empty.
+- An inverse field that's null isn't the same as one that's left out: it's refused if somebody
+  refers to the object. An inverse set that's given can't have an item twice.
 - Objects are printed in order of family and key, and a set's items in ascending order.
 - A text's control characters and direction marks are printed as escapes, such as `\u200f`.
 - `check` lines up cells that are up to 80 characters wide. A wider one is shown whole, and pushes
   the rest of its row along.
 - SQL names are in snake_case and always quoted. One that's taken gets `_2`, `_3` and so on. A
   table's is cut to 62 bytes, and gets `t_` in front if it begins with `pg_`. Others are cut to 63,
-  a key's ahead of its `_pkey` or `_key`. If two subtypes in one table have a field of the same
-  name, each column begins with its subtype's name. A comment beside each column says which field it
-  holds.
+  a key's ahead of its `_pkey` or `_key`, and an index's ahead of its `_idx`. Indexes are named
+  last. If two subtypes in one table have a stored field of the same name, each column begins with
+  its subtype's name. A comment beside each column says which field it holds.
 - In a family with several concrete types, each entity's table has a `subtype` column. So does a
   reference to a subtype that shares its table with others.
 - In a `concrete` family, a `unique` field that several types share is stored in the table of keys.
@@ -51,8 +46,9 @@
   be deleted, unless that one is deleted too.
 - Keys on a cycle, and references within one family, are checked when the transaction commits.
 - The constraints can't see a gap in a list's positions, a missing subtype row, or list rows under
-  an absent value or an owner of the wrong subtype. Nor do they refuse a decimal that's NaN, or a
-  date outside the years 1 to 9999. `rebuild` refuses all of those.
+  an absent value or an owner of the wrong subtype. Nor do they refuse a decimal that's NaN, a date
+  outside the years 1 to 9999, or an object with nobody for an inverse field of plain type `T`.
+  `rebuild` refuses all of those.
 - In `rebuild`'s rows, a table that's left out or null is empty, and a column that's left out is
   null.
 - Only the first mistake is reported, and nothing else is printed.

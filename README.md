@@ -63,6 +63,15 @@ array. An optional field is absent if it's null or left out.
 Rows are a JSON object with an array for each table, in any order, as PostgreSQL's `json_agg` writes
 them. See examples/shop.rows.json.
 
+PostgreSQL has limits on bytes, and `check` doesn't see them. A sample that's over one is accepted,
+and its INSERT then fails:
+- A key, a `unique` text or a set's item can take about 2,700 bytes, which is the most for an entry
+  in an index. An item's bytes include its owner's key.
+- A row can take about 8 KB, which 1,100 ints or 460 texts of 20 letters are over. A long text is
+  moved out of its row, and can take 1 GB.
+
+The sizes of an entry and a row are counted after compression, so a longer text may still fit.
+
 ## What's proved, and what isn't
 
 **Proved,** for every model. A proof says nothing about a run that panics.

@@ -1,4 +1,6 @@
 // Checks a model's declarations, and resolves them into families of entities.
+part inverse_fields
+
 import ./syntax { Name, Strategy }
 import ./values { Leaf, Member, Primitive, Shape }
 
@@ -15,8 +17,10 @@ pub data Entity {
   family: Size,
   parent: Size?,
   is_abstract: Bool,
-  // Inherited fields come first, so a field has the same position in every subtype.
+  // The stored fields. Inherited ones come first, so each has the same position in every subtype.
   fields: List<Field>,
+  // The inverse fields, in the same order, by their positions in the model's list.
+  inverses: List<Size>,
   // This entity and those below it, without the abstract ones. It's never empty.
   concrete_types: List<Size> = [],
 }
@@ -25,7 +29,11 @@ pub data Entity {
 pub data Family { root: Size, strategy: Strategy, key_field: Size, key_type: Primitive }
 
 // An entity always comes after its parent.
-pub data Model { entities: List<Entity> = [], families: List<Family> = [] }
+pub data Model {
+  entities: List<Entity> = [],
+  families: List<Family> = [],
+  inverses: List<Inverse> = [],
+}
 
 pub fn Model.family_of(self, entity: Size) -> read Family { @families[@entities[entity].family] }
 
@@ -77,6 +85,11 @@ pub fn compile(source: Str) -> Model {
     if model.entities[at].concrete_types.is_empty() {
       fail entity.name.mistake("{entity.name.text} is abstract, and so are any subtypes it has")
     }
+  }
+
+  // A path may begin at any entity, so they all come first.
+  for at in 0..model.inverses.size {
+    model.inverses[at].path = model.resolve_path(model.inverses[at])
   }
 
   model
@@ -172,6 +185,10 @@ fn Scope.resolve_name(edit self, name: Name) -> Shape {
   @enter(value_type)
   var members = List<Member>()
   for field in value_type.fields {
+    if field.inverse_of is not none {
+      fail inverse_mistake(field.name, "only an entity's field can be an inverse")
+    }
+
     if field.role is not :plain {
       fail field.name.mistake("only an entity's field can be `{field.role.name}`")
     }
@@ -205,14 +222,21 @@ fn Model.add_entity(edit self, declared: syntax.Entity, edit scope: Scope) {
   id = @entities.size
   parent: Size? = if declared.parent is some(name) { scope.entities.get(name.text) } else { none }
   var fields: List<Field> = if parent is some(above) { @entities[above].fields } else { [] }
-  inherited = Set.of(fields.map(field => field.name))
+  var inverses: List<Size> = if parent is some(above) { @entities[above].inverses } else { [] }
+  inherited = Set.of(fields.map(field => field.name) + inverses.map(at => @inverses[at].name.text))
   check_distinct(declared.fields.map(field => field.name))
   for field in declared.fields {
     if inherited.has(field.name.text) {
       fail field.name.mistake("`{field.name.text}` is already inherited")
     }
 
-    fields.push(resolve_field(field, id, edit scope))
+    if field.inverse_of is some(path) {
+      place = fields.size + inverses.size
+      inverses.push(@inverses.size)
+      @inverses.push(new_inverse(field, path, id, place, scope))
+    } else {
+      fields.push(resolve_field(field, id, edit scope))
+    }
   }
 
   family = if parent is some(above) {
@@ -224,7 +248,7 @@ fn Model.add_entity(edit self, declared: syntax.Entity, edit scope: Scope) {
   }
 
   is_abstract = declared.is_abstract
-  @entities.push(Entity { name: declared.name.text, family, parent, is_abstract, fields })
+  @entities.push(Entity { name: declared.name.text, family, parent, is_abstract, fields, inverses })
   var ancestor: Size? = if is_abstract { none } else { id }
   while ancestor is some(above) {
     @entities[above].concrete_types.push(id)
@@ -253,14 +277,15 @@ fn check_subtype(declared: syntax.Entity) {
 }
 
 fn new_family(declared: syntax.Entity, root: Size, fields: [Field]) -> Family {
-  key_field = declared.fields.find_where(field => field.role is :key)
+  stored = declared.fields.filter(field => field.inverse_of is none)
+  key_field = stored.find_where(field => field.role is :key)
     else fail declared.name.mistake("{declared.name.text} needs a key, such as `key id: int`")
-  if declared.fields[key_field + 1..].first_where(field => field.role is :key) is some(second) {
+  if stored[key_field + 1..].first_where(field => field.role is :key) is some(second) {
     fail second.name.mistake("{declared.name.text} already has a key")
   }
 
   :leaf(:primitive(key_type)) = fields[key_field].shape
-    else fail declared.fields[key_field].name.mistake("a key is a plain value, and isn't optional")
+    else fail stored[key_field].name.mistake("a key is a plain value, and isn't optional")
   Family { root, strategy: declared.strategy else :joined, key_field, key_type }
 }
 

@@ -95,3 +95,84 @@ test "sets and unique fields hold what one column can" {
   expect mistake_in(`entity A { key id: int, unique x: list<list<int>> }`)
     == "only a plain value, an entity or a list or set of them can be unique"
 }
+
+// Customer has one more field, ahead of the entities that its path goes through.
+fn customer_with(field: Str) -> Text {
+  `
+    entity Party { key id: int }
+    entity Customer extends Party { FIELD }
+    entity Member extends Customer {}
+    value Gift { note: text, to: set<Customer>? }
+    value Line { count: int, gifts: list<list<Gift?>> }
+    entity Order {
+      copies: set<Order> inverse of original
+      key id: int
+      original: Order?
+      payer: Party, buyer: Customer, member: Member, unique signers: list<Customer?>?
+      lines: list<Line>
+    }
+    entity Web extends Order { viewer: Customer }
+    `.replace("FIELD", field)
+}
+
+fn inverse_mistake_in(field: Str) -> Text { mistake_in(customer_with(field)) }
+
+test "an inverse field is inherited, and is no stored field" {
+  model = compile(customer_with(`gifts: set<Web> inverse of lines.gifts.to, name: text`))
+  expect model.entities.map(entity => entity.inverses) == [[], [0], [0], [1], [1]]
+  expect model.inverses.map(inverse => inverse.path) == [[6, 1, 1], [1]]
+  expect model.entities[2].fields.map(field => field.name) == ["id", "name"]
+  expect model.key_of(3).name == "id"
+}
+
+test "an inverse's path leads through stored fields to its own entity, or a supertype" {
+  expect inverse_mistake_in("x: set<Order> inverse of {each("buyer", "payer", "signers")}")
+    == "none"
+  expect inverse_mistake_in(`x: set<Order> inverse of viewer`) == "x: Order has no field `viewer`"
+  expect inverse_mistake_in(`x: set<Order> inverse of lines.to`) == "x: `lines` has no field `to`"
+  expect inverse_mistake_in(`x: set<Order> inverse of lines.count.to`)
+    == "x: `lines.count` has no field `to`"
+  expect inverse_mistake_in(`x: set<Order> inverse of original.buyer`)
+    == "x: a path can't go on through the reference `original`"
+  expect inverse_mistake_in(`x: set<Web> inverse of copies`) == "x: `copies` is itself an inverse"
+  expect inverse_mistake_in(`x: set<Customer> inverse of x`) == "x: `x` is itself an inverse"
+
+  path = each("member", "original", "id", "lines", "lines.gifts.note")
+  expect inverse_mistake_in("x: set<Order> inverse of {path}")
+    == "x: `{path}` isn't a reference to Customer or a supertype of it"
+}
+
+test "an inverse only holds a single object if its path is unique" {
+  single = each("Order", "Web?")
+  path = each("buyer", "lines.gifts.to")
+  expect inverse_mistake_in("x: {single} inverse of signers") == "none"
+  expect inverse_mistake_in("x: {single} inverse of {path}")
+    == "x: `{path}` isn't unique, so its inverse has to be a set"
+}
+
+test "an inverse of any other type is refused by its name" {
+  other = each("list<Order>", "set<Order>?", "set<Order?>", "set<set<Order>>", "decimal(4, 2)")
+  expect inverse_mistake_in("x: {other} inverse of signers")
+    == "x: an inverse's type is set<T>, T? or T, for an entity T"
+
+  name = each("int", "Line", "Nothing")
+  expect inverse_mistake_in("x: set<{name}> inverse of signers") == "x: there's no entity `{name}`"
+}
+
+test "an inverse isn't a key, unique or in a value" {
+  role = each("key", "unique")
+  expect inverse_mistake_in("{role} x: Order inverse of signers")
+    == "x: an inverse can't be `{role}`"
+  expect mistake_in(`entity A { key x: A inverse of a, unique a: A }`)
+    == "x: an inverse can't be `key`"
+  expect mistake_in("value V \{ {each("", role)} x: set<A> inverse of a }")
+    == "x: only an entity's field can be an inverse"
+}
+
+test "an inverse doesn't share its name with another field" {
+  first = each("x: int", "x: set<A> inverse of a")
+  second = each("x: int", "x: set<A> inverse of a")
+  start = "entity A \{ key id: int, a: A, {first}"
+  expect mistake_in("{start}, {second} }") == "`x` is declared twice"
+  expect mistake_in("{start} } entity B extends A \{ {second} }") == "`x` is already inherited"
+}

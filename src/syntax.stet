@@ -23,7 +23,9 @@ pub data Precision { digits: Digits, places: Places }
 pub type Type = named(Name) | decimal(Precision) | optional(Type) | collection(Collection, Type)
 
 pub type Role = plain | key | unique
-pub data Field { name: Name, role: Role, field_type: Type }
+
+// `inverse_of` has the names in an inverse field's path.
+pub data Field { name: Name, role: Role, field_type: Type, inverse_of: List<Text>? }
 
 pub data ValueType { name: Name, fields: List<Field> }
 
@@ -100,7 +102,22 @@ fn parse_field(edit input: scan.Scanner) -> Field {
     fail name.mistake("this field's type is nested too deeply")
   }
 
-  Field { name, role, field_type }
+  Field { name, role, field_type, inverse_of: parse_inverse_path(edit input) }
+}
+
+fn parse_inverse_path(edit input: scan.Scanner) -> List<Text>? {
+  // Without `of` after it, `inverse` is the next field's name.
+  var ahead = input
+  if not (ahead.eat_keyword("inverse", name_bytes) and ahead.eat_keyword("of", name_bytes)) {
+    return none
+  }
+
+  input = ahead
+  var path = List<Text>()
+  loop {
+    path.push(parse_name(edit input, "a field's name").text)
+    if not input.eat_token(".") { return path }
+  }
 }
 
 fn parse_type(edit input: scan.Scanner) -> Type {

@@ -42,3 +42,19 @@ test "a decimal has 1 to 18 digits, and no more places than that" {
   expect mistake_in("value A \{ n: decimal{each("", "(5)", "(0, 0)", "(19, 2)", "(2, 3)")} }")
     .starts_with("13: expected decimal(DIGITS, PLACES)")
 }
+
+test "a field can end in an inverse's path, and can still be called inverse or of" {
+  fields = parse(`
+    entity A {
+      a: set<B> inverse of lines.product
+      b: int inverse: bool of: int?
+      inverse: B inverse // A comment.
+        of of.inverse
+      of: B? inverse of inverse inverse_of: int inverse : int
+    }
+    `).entities[0].fields
+  expect fields.map(field => "{field.name.text}={field.inverse_of?.join(".") else ""}").join(" ")
+    == "a=lines.product b= inverse= of= inverse=of.inverse of=inverse inverse_of= inverse="
+  expect mistake_in(`entity A { a: B inverse of }`) == "27: expected a field's name"
+  expect mistake_in(`entity A { a: B inverse of b. }`) == "30: expected a field's name"
+}

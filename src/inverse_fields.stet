@@ -1,0 +1,101 @@
+// Checks a model's inverse fields, and resolves their paths.
+part of model
+
+// How many objects an inverse field holds. Its type is `set<T>`, `T?` or `T`.
+pub type Cardinality = many | at_most_one | exactly_one
+
+// A field that isn't stored. It holds the objects of `source` and its subtypes that refer to its
+// owner along a path.
+pub data Inverse {
+  name: Name,
+  declared_by: Size,
+  // Its position among all of an entity's fields, stored or not.
+  place: Size,
+  source: Size,
+  cardinality: Cardinality,
+  path_names: List<Text>,
+  // The position of one of the source's stored fields, and then of a member in each embedded value.
+  path: List<Size> = [],
+}
+
+pub fn Inverse.path_text(self) -> Text { @path_names.join(".") }
+
+fn inverse_mistake(field: Name, reason: Str) -> syntax.Mistake {
+  field.mistake("{field.text}: {reason}")
+}
+
+fn new_inverse(
+  field: syntax.Field,
+  path_names: [Text],
+  declared_by: Size,
+  place: Size,
+  scope: Scope,
+) -> Inverse {
+  if field.role is not :plain {
+    fail inverse_mistake(field.name, "an inverse can't be `{field.role.name}`")
+  }
+
+  (cardinality, type_name) = match field.field_type {
+    :collection(:set, :named(name)) => (Cardinality.many, name.text)
+    :optional(:named(name)) => (Cardinality.at_most_one, name.text)
+    :named(name) => (Cardinality.exactly_one, name.text)
+    else =>
+      fail inverse_mistake(field.name, "an inverse's type is set<T>, T? or T, for an entity T")
+  }
+
+  source = scope.entities.get(type_name)
+    else fail inverse_mistake(field.name, "there's no entity `{type_name}`")
+  Inverse { name: field.name, declared_by, place, source, cardinality, path_names }
+}
+
+fn Model.resolve_path(self, inverse: Inverse) -> List<Size> {
+  start = @path_start(inverse)
+  field = @entities[inverse.source].fields[start]
+  var path: List<Size> = [start], end = innermost(field.shape), passed = field.name
+  for name in inverse.path_names[1..] {
+    if end is :leaf(:reference(_)) {
+      fail inverse_mistake(inverse.name, "a path can't go on through the reference `{passed}`")
+    }
+
+    missing = inverse_mistake(inverse.name, "`{passed}` has no field `{name}`")
+    :embedded(members) = end else fail missing
+    at = members.find_where(member => member.name == name) else fail missing
+    path.push(at)
+    end = innermost(members[at].shape)
+    passed.add(".{name}")
+  }
+
+  if not (end is :leaf(:reference(target)) and @is_a(inverse.declared_by, target)) {
+    owner = @entities[inverse.declared_by].name
+    fail inverse_mistake(
+      inverse.name,
+      "`{passed}` isn't a reference to {owner} or a supertype of it",
+    )
+  }
+
+  if inverse.cardinality is not :many and not field.is_unique {
+    fail inverse_mistake(inverse.name, "`{passed}` isn't unique, so its inverse has to be a set")
+  }
+
+  path
+}
+
+// Returns the position of the stored field that the path begins with.
+fn Model.path_start(self, inverse: Inverse) -> Size {
+  source = @entities[inverse.source]
+  name = inverse.path_names[0]
+  if source.inverses.any(at => @inverses[at].name.text == name) {
+    fail inverse_mistake(inverse.name, "`{name}` is itself an inverse")
+  }
+
+  source.fields.find_where(field => field.name == name)
+    else fail inverse_mistake(inverse.name, "{source.name} has no field `{name}`")
+}
+
+// Returns the leaf or the embedded value that's inside any lists, sets and optionals.
+fn innermost(shape: Shape) -> Shape {
+  match shape {
+    :optional(inner) | :collection(_, inner) => innermost(inner)
+    :leaf(_) | :embedded(_) => shape
+  }
+}

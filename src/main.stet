@@ -88,7 +88,7 @@ fn run(command: Command) {
     }
     :rebuild(model, rows) => {
       mapped = read_model(model)
-      objects_json.write(mapped.model, read_rows(mapped, rows).objects)
+      objects_json.write(mapped.model, read_rows(mapped, rows))
     }
     :check(model, objects) => {
       mapped = read_model(model)

@@ -146,3 +146,148 @@ test "a reader that goes away ends the tool with 141" with scenarios {
     expect process.wait_for_exit(1m) == 141
   })
 }
+
+const orders_model: Str = embed "../examples/orders.model"
+const orders_rows: Str = embed "../examples/orders.rows.json"
+
+test "rebuild prints each inverse field in its declared place" with scenarios {
+  with_tool(() => {
+    write_file("m", orders_model)
+    stdout = `
+      [
+        {"$type": "Customer", "id": 1, "orders": [9, 10, 11], "web_orders": [9, 11], "name": "Ada", "card": null},
+        {"$type": "Customer", "id": 2, "orders": [], "web_orders": [], "name": "Bo", "card": 7},
+        {"$type": "Product", "code": "A", "sold_online": [9, 11]},
+        {"$type": "Product", "code": "B", "sold_online": []},
+        {"$type": "Card", "id": 7, "holder": 2},
+        {"$type": "Web", "id": 9, "customer": 1, "lines": [{"product": "A", "quantity": 2}, {"product": "A", "quantity": 1}]},
+        {"$type": "Shop", "id": 10, "customer": 1, "lines": [{"product": "B", "quantity": 1}, {"product": "A", "quantity": 4}]},
+        {"$type": "Web", "id": 11, "customer": 1, "lines": [{"product": "A", "quantity": 3}]}
+      ]
+
+      `
+    expect run_command("rebuild m -", input: orders_rows) == CommandResult { stdout }
+  })
+}
+
+const staff_model = `
+  entity Employee stored as single {
+    key id: int
+    boss: Employee?
+    squad: Team inverse of members
+  }
+  entity Manager extends Employee {
+    reports: set<Employee> inverse of boss
+  }
+  entity Team {
+    key name: text
+    unique members: list<Employee>
+    inverse: bool
+    of: int?
+  }
+  `
+
+const staff_objects = `
+  [
+    {"$type": "Manager", "id": 1, "boss": 1},
+    {"$type": "Employee", "id": 2, "boss": 1},
+    {"$type": "Employee", "id": 3, "boss": 2},
+    {"$type": "Team", "name": "blue", "members": [3], "inverse": false, "of": null},
+    {"$type": "Team", "name": "red", "members": [2, 1], "inverse": true, "of": 4}
+  ]
+  `
+
+test "check works out inverse fields that are inherited, or stay in one family" with scenarios {
+  with_tool(() => {
+    write_file("m", staff_model)
+    stdout = `
+      employee: Each Employee, whatever its subtype.
+        id  subtype     boss_id
+        1   "Manager"   1
+        2   "Employee"  1
+        3   "Employee"  2
+
+      team: Each Team.
+        name    inverse  of
+        "blue"  false    null
+        "red"   true     4
+
+      team_members: Each item of Team.members.
+        team_name  position  employee_id
+        "blue"     0         3
+        "red"      0         2
+        "red"      1         1
+
+      Rebuilt from those rows:
+        {"$type": "Manager", "id": 1, "boss": 1, "squad": "red", "reports": [1, 2]}
+        {"$type": "Employee", "id": 2, "boss": 1, "squad": "red"}
+        {"$type": "Employee", "id": 3, "boss": 2, "squad": "blue"}
+        {"$type": "Team", "name": "blue", "members": [3], "inverse": false, "of": null}
+        {"$type": "Team", "name": "red", "members": [2, 1], "inverse": true, "of": 4}
+
+      5 objects became 8 rows in 3 tables, and came back the same.
+
+      `
+    expect run_command("check m -", input: staff_objects) == CommandResult { stdout }
+  })
+}
+
+test "an object is refused if its inverse field needs somebody, and has nobody" with scenarios {
+  with_tool(() => {
+    write_file("m", staff_model)
+    rows = `
+      {
+        "employee": [
+          {"id": 1, "subtype": "Manager", "boss_id": 1},
+          {"id": 2, "subtype": "Employee", "boss_id": 1},
+          {"id": 3, "subtype": "Employee", "boss_id": 2}
+        ],
+        "team": [
+          {"name": "blue", "inverse": false, "of": null},
+          {"name": "red", "inverse": true, "of": 4}
+        ],
+        "team_members": [
+          {"team_name": "red", "position": 0, "employee_id": 2},
+          {"team_name": "red", "position": 1, "employee_id": 1}
+        ]
+      }
+      `
+    refusal = failed(1, "standard input: Employee 3: squad: no Team refers to it by members")
+    expect run_command("rebuild m -", input: rows) == refusal
+
+    objects = staff_objects.replace("[3]", "[]")
+    expect run_command("split m -", input: objects) == refusal
+    expect run_command("check m -", input: objects) == refusal
+  })
+}
+
+test "an inverse that doesn't fit its path is refused where it's declared" with scenarios {
+  with_tool(() => {
+    write_file(
+      "m",
+      `
+        entity Customer {
+          key id: int
+          latest: Order? inverse of customer
+        }
+        entity Order { key id: int, customer: Customer }
+        `,
+    )
+    expect run_command("tables m")
+      == failed(1, "m:3:3: latest: `customer` isn't unique, so its inverse has to be a set")
+
+    write_file(
+      "m",
+      `
+        entity Party {
+          key id: int
+          purchases: set<Order> inverse of buyer
+        }
+        entity Person extends Party {}
+        entity Order { key id: int, buyer: Person }
+        `,
+    )
+    expect run_command("tables m")
+      == failed(1, "m:3:3: purchases: `buyer` isn't a reference to Party or a supertype of it")
+  })
+}

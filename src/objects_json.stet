@@ -1,7 +1,7 @@
 // Reads and writes sample objects, as a JSON array in which each object names its "$type".
 import json
 import ./documents { problem }
-import ./model { Model }
+import ./model { Cardinality, Model }
 import ./samples { Object, Samples }
 import ./values { Leaf, Primitive, Scalar, Shape, Value }
 
@@ -59,18 +59,37 @@ fn read_set(node: json.Node, kind: Primitive) -> List<Value> {
   members.keys().sorted_by(scalar => scalar.sort_key()).map(scalar => Value.scalar(scalar))
 }
 
-pub fn write(model: Model, objects: [Object]) -> Text {
-  documents.block("[", objects.map(object => write_object(model, object)), "]") + "\n"
+pub fn write(model: Model, all: Samples) -> Text {
+  documents.block("[", write_lines(model, all), "]") + "\n"
 }
 
-pub fn write_object(model: Model, object: Object) -> Text {
+pub fn write_lines(model: Model, all: Samples) -> List<Text> {
+  all.objects.map(object => write_object(model, all, object))
+}
+
+fn write_object(model: Model, all: Samples, object: Object) -> Text {
   entity = model.entities[object.entity]
   var members: List<(Text, Text)> = [(type_member, json.quote(entity.name))]
   for at, field in entity.fields {
     members.push((field.name, write_value(field.shape, object.fields[at])))
   }
 
+  for at in entity.inverses {
+    inverse = model.inverses[at]
+    value = write_inverse(inverse.cardinality, all.inverse_keys(at, object.key(model)))
+    members.insert(1 + inverse.place, (inverse.name.text, value))  // The type comes first.
+  }
+
   documents.object_line(members)
+}
+
+fn write_inverse(cardinality: Cardinality, keys: [Scalar]) -> Text {
+  if cardinality is :many { return "[{keys.map(key => key.json()).join(", ")}]" }
+  match keys {
+    [] => "null"
+    [key] => key.json()
+    else => panic("the stored end is unique")
+  }
 }
 
 fn write_value(shape: Shape, value: Value) -> Text {

@@ -9,7 +9,7 @@ const zoo = `
 fn reread(objects: Str) -> Text {
   of_model = model.compile(zoo) catch _ { panic("the model is valid") }
   found = read(of_model, "[{objects}]") catch refusal { return refusal.message }
-  found.objects.map(object => write_object(of_model, object)).join("\n")
+  write_lines(of_model, found).join("\n")
 }
 
 fn cat(members: Str) -> Text { reread(`{"$type": "Cat", "id": 1, ` + members + "}") }

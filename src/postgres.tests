@@ -51,7 +51,7 @@ fn stored_objects(mapped: Mapping) -> List<Text> {
   })
 
   rebuilt = rebuild.from_rows(mapped, rows_json.read(mapped.tables, "\{{members.join(",")}}"))
-  rebuilt.objects.map(object => objects_json.write_object(mapped.model, object)).sorted()
+  objects_json.write_lines(mapped.model, rebuilt).sorted()
 }
 
 // The generated cases that are tried on PostgreSQL have the seeds below this.

@@ -1,9 +1,10 @@
 // A group of objects that's valid as a whole: keys are distinct, every reference leads to an object
-// of the right type, and nothing that's unique repeats.
+// of the right type, nothing that's unique repeats, and no inverse field lacks an object it needs.
 import ./model { Field, Model }
+import ./referrers { Referrers }
 import ./values { Problem, Scalar, Shape, Value }
 
-// `fields` has a value of the right shape for each of the entity's fields.
+// `fields` has a value of the right shape for each of the entity's stored fields.
 pub data Object { entity: Size, fields: List<Value> }
 
 // The objects are in order of family and key, since rows have no order to keep another one in.
@@ -11,6 +12,9 @@ pub type Samples {
   pub readonly objects: List<Object>,
   // The type of each object, by its family and its key.
   types: Map<(Size, Scalar), Size>,
+  // What each of the model's inverse fields holds. Objects only have the stored end, so there's no
+  // second copy that could disagree with it.
+  inverses: List<Referrers>,
 }
 
 pub fn Object.key(self, model: Model) -> read Scalar {
@@ -46,7 +50,16 @@ pub fn Object.label(self, model: Model) -> Text {
   "{model.entities[@entity].name} {@key(model).json()}"
 }
 
+pub fn Object.problem(self, model: Model, field: Str, reason: Str) -> Problem {
+  Problem { message: "{@label(model)}: {field}: {reason}" }
+}
+
 pub fn Samples.type_of(self, family: Size, key: Scalar) -> Size? { @types.get((family, key)) }
+
+// Returns the keys in one object's inverse field, in ascending order.
+pub fn Samples.inverse_keys(self, inverse: Size, owner: Scalar) -> List<Scalar> {
+  @inverses[inverse].to(owner)
+}
 
 pub fn of(model: Model, take objects: List<Object>) -> Samples {
   require objects.all(object => object.fits(model))
@@ -68,7 +81,8 @@ pub fn of(model: Model, take objects: List<Object>) -> Samples {
     types[identity] = object.entity
   }
 
-  samples = Samples { objects, types }
+  inverses = model.inverses.map(inverse => referrers.find(model, inverse, objects))
+  samples = Samples { objects, types, inverses }
   var unique_values = Set<(Size, Size, Scalar)>()
   for object in samples.objects {
     for position, field in model.entities[object.entity].fields {
@@ -77,12 +91,28 @@ pub fn of(model: Model, take objects: List<Object>) -> Samples {
         samples.check_references(model, field.shape, value)
         if field.is_unique { check_unique(field, position, value, edit unique_values) }
       } catch problem {
-        fail Problem { message: "{object.label(model)}: {field.name}: {problem.message}" }
+        fail object.problem(model, field.name, problem.message)
       }
     }
   }
 
+  for object in samples.objects { samples.check_required_inverses(model, object) }
+
   samples
+}
+
+fn Samples.check_required_inverses(self, model: Model, object: Object) {
+  for at in model.entities[object.entity].inverses {
+    inverse = model.inverses[at]
+    if inverse.cardinality is :exactly_one and @inverse_keys(at, object.key(model)).is_empty() {
+      source = model.entities[inverse.source].name
+      fail object.problem(
+        model,
+        inverse.name.text,
+        "no {source} refers to it by {inverse.path_text()}",
+      )
+    }
+  }
 }
 
 fn Samples.check_references(self, model: Model, shape: Shape, value: Value) {

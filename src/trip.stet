@@ -4,7 +4,7 @@ import ./mapping { Mapping }
 import ./objects_json
 import ./rebuild
 import ./rows_json
-import ./samples { Object, Samples }
+import ./samples { Samples }
 import ./schema { Database, Row, Table }
 import ./split
 import ./values { Problem }
@@ -12,17 +12,17 @@ import ./values { Problem }
 // A wider cell pushes the rest of its own row along, and doesn't widen the other rows.
 const max_column_width = 80
 
-pub data Trip { rows: Database, rebuilt: List<Object> }
+pub data Trip { rows: Database, rebuilt: Samples }
 
 // The objects are valid, so a failure here is a bug in the mapping.
 pub fn make(mapped: Mapping, objects: Samples) -> Trip {
   proved require samples.are_distinct(mapped.model, objects.objects)
-  claim if succeeds { result.rebuilt == objects.objects }
+  claim if succeeds { result.rebuilt.objects == objects.objects }
 
   rows = split.into_rows(mapped, objects)
-  rebuilt = rebuild.from_rows(mapped, rows).objects
-  if rebuilt != objects.objects {
-    changed = objects.objects.first_where(object => not rebuilt.has(object))
+  rebuilt = rebuild.from_rows(mapped, rows)
+  if rebuilt.objects != objects.objects {
+    changed = objects.objects.first_where(object => not rebuilt.objects.has(object))
     fail Problem { message: "{changed?.label(mapped.model) else "an object"} came back changed" }
   }
 
@@ -36,11 +36,9 @@ pub fn Trip.report(self, mapped: Mapping) -> Text {
   }
 
   text.add("Rebuilt from those rows:\n")
-  for object in @rebuilt {
-    text.add("  {objects_json.write_object(mapped.model, object)}\n")
-  }
+  for line in objects_json.write_lines(mapped.model, @rebuilt) { text.add("  {line}\n") }
 
-  objects = @rebuilt.size.with_noun("object", "objects")
+  objects = @rebuilt.objects.size.with_noun("object", "objects")
   rows = @rows.sum(table => table.size).with_noun("row", "rows")
   tables = @rows.size.with_noun("table", "tables")
   text + "\n{objects} became {rows} in {tables}, and came back the same.\n"

@@ -4,8 +4,8 @@ import ./generated
 import ./values { Scalar }
 
 // The objects as `rebuild` prints them, in the order of their text.
-fn lines_of(mapped: Mapping, objects: [Object]) -> List<Text> {
-  objects.map(object => objects_json.write_object(mapped.model, object)).sorted()
+fn lines_of(mapped: Mapping, objects: Samples) -> List<Text> {
+  objects_json.write_lines(mapped.model, objects).sorted()
 }
 
 test "any valid objects come back from their rows' JSON, whatever order the rows are in" (
@@ -18,7 +18,7 @@ test "any valid objects come back from their rows' JSON, whatever order the rows
   for edit table in rows { rng.shuffle(edit table) }
 
   reread = rows_json.read(mapped.tables, rows_json.write(mapped.tables, rows))
-  expect lines_of(mapped, rebuild.from_rows(mapped, reread).objects) == case.objects.sorted()
+  expect lines_of(mapped, rebuild.from_rows(mapped, reread)) == case.objects.sorted()
 }
 
 // Expects the text's cell and its object to be safe to print, and to read back as that text.
@@ -98,7 +98,8 @@ test "damaged rows are refused, or else they hold other objects" (seed: Int, dam
   }
 
   rebuilt = rebuild.from_rows(mapped, rows) catch Problem(_) { return }
-  expect (rebuilt.objects == original.rebuilt) == (row_sets(rows) == row_sets(original.rows))
+  expect (rebuilt.objects == original.rebuilt.objects)
+    == (row_sets(rows) == row_sets(original.rows))
 }
 
 fn row_sets(rows: Database) -> List<Set<Row>> { rows.map(table => Set.of(table)) }
@@ -123,5 +124,5 @@ test "a damaged model or sample is refused, or else makes the trip" (
   objects = if is_model { copy shop_objects } else { damaged(shop_objects, position, new_byte) }
   mapped = mapping.compile(source.utf8_lossy()) catch _ { return }
   valid = objects_json.read(mapped.model, objects) catch _ { return }
-  expect make(mapped, valid).rebuilt == valid.objects
+  expect make(mapped, valid).rebuilt.objects == valid.objects
 }

@@ -148,6 +148,7 @@ test "a reader that goes away ends the tool with 141" with scenarios {
 }
 
 const orders_model: Str = embed "../examples/orders.model"
+const orders_objects: Str = embed "../examples/orders.json"
 const orders_rows: Str = embed "../examples/orders.rows.json"
 
 test "rebuild prints each inverse field in its declared place" with scenarios {
@@ -167,6 +168,36 @@ test "rebuild prints each inverse field in its declared place" with scenarios {
 
       `
     expect run_command("rebuild m -", input: orders_rows) == CommandResult { stdout }
+  })
+}
+
+test "split writes nothing for an inverse field, whether or not it's given" with scenarios {
+  with_tool(() => {
+    write_file("m", orders_model)
+    expect run_command("split m -", input: orders_objects) == CommandResult { stdout: orders_rows }
+  })
+}
+
+test "check refuses samples whose two ends disagree" with scenarios {
+  with_tool(() => {
+    write_file("m", orders_model)
+    objects = `
+      [
+        {"$type": "Customer", "id": 1, "orders": [9, 10, 11], "web_orders": [9], "name": "Ada", "card": null},
+        {"$type": "Customer", "id": 2, "orders": [], "web_orders": [], "name": "Bo", "card": 7},
+        {"$type": "Product", "code": "A", "sold_online": [9, 11]},
+        {"$type": "Product", "code": "B", "sold_online": []},
+        {"$type": "Card", "id": 7, "holder": 2},
+        {"$type": "Web", "id": 9, "customer": 1,
+         "lines": [{"product": "A", "quantity": 2}, {"product": "A", "quantity": 1}]},
+        {"$type": "Shop", "id": 10, "customer": 1,
+         "lines": [{"product": "B", "quantity": 1}, {"product": "A", "quantity": 4}]},
+        {"$type": "Web", "id": 11, "customer": 1,
+         "lines": [{"product": "A", "quantity": 3}]}
+      ]
+      `
+    reason = "Customer 1: web_orders: it lacks Web 11, which refers to it by customer"
+    expect run_command("check m -", input: objects) == failed(1, "standard input: {reason}")
   })
 }
 

@@ -1,8 +1,8 @@
 // Reads and writes sample objects, as a JSON array in which each object names its "$type".
 import json
 import ./documents { problem }
-import ./model { Cardinality, Model }
-import ./samples { Object, Samples }
+import ./model { Cardinality, Inverse, Model }
+import ./samples { GivenInverse, Object, Samples }
 import ./values { Leaf, Primitive, Scalar, Shape, Value }
 
 // No field's name can have a dollar sign.
@@ -11,8 +11,17 @@ const type_member = "$type"
 pub fn read(model: Model, source: [u8]) -> Samples {
   claim if succeeds { samples.are_distinct(model, result.objects) }
 
-  objects = documents.parse(source, root => root.items().map(node => read_object(model, node)))
-  samples.of(model, objects)
+  var given = List<GivenInverse>()
+  objects = documents.parse(source, root => root.items().map(node => {
+    object = read_object(model, node)
+    given.append(read_inverses(model, object, node))
+    object
+  }))
+
+  all = samples.of(model, objects)
+  for field in given { all.check_given(model, field) }
+
+  all
 }
 
 fn read_object(model: Model, node: json.Node) -> Object {
@@ -23,10 +32,48 @@ fn read_object(model: Model, node: json.Node) -> Object {
   if model.entities[entity].is_abstract { fail problem(type_node, "{name} is abstract") }
 
   fields = model.entities[entity].fields
-  documents.check_names(node, fields.map(field => field.name[..]) + [type_member])
+  inverse_names = model.entities[entity].inverses.map(at => model.inverses[at].name.text[..])
+  documents.check_names(node, fields.map(field => field.name[..]) + inverse_names + [type_member])
   Object {
     entity,
     fields: fields.map(field => read_value(model, field.shape, node.at(field.name))),
+  }
+}
+
+// An inverse field that's left out says nothing, but a null one says that there's nobody.
+fn read_inverses(model: Model, object: Object, node: json.Node) -> List<GivenInverse> {
+  var given = List<GivenInverse>()
+  for at in model.entities[object.entity].inverses {
+    inverse = model.inverses[at]
+    member = node.get(inverse.name.text) else continue
+    keys = read_inverse_keys(model, object, inverse, member)
+    given.push(GivenInverse {
+      inverse: at,
+      owner: object.key(model),
+      label: object.label(model),
+      keys,
+    })
+  }
+
+  given
+}
+
+fn read_inverse_keys(
+  model: Model,
+  owner: Object,
+  inverse: Inverse,
+  node: json.Node,
+) -> List<Scalar> {
+  if not node.has_value() {
+    if inverse.cardinality is :at_most_one { return [] }
+    fail samples.field_problem(owner.label(model), inverse.name.text, "it can't be null")
+  }
+
+  kind = model.family_of(inverse.source).key_type
+  if inverse.cardinality is :many {
+    read_set(node, kind)
+  } else {
+    [documents.read_scalar(node, kind)]
   }
 }
 
@@ -42,13 +89,13 @@ fn read_value(model: Model, shape: Shape, node: json.Node) -> Value
     :collection(:list, item) => :items(node.items().map(each => read_value(model, item, each)))
     :collection(:set, item) => {
       :leaf(leaf) = item else panic("a set holds leaves")
-      :items(read_set(node, model.stored_type(leaf)))
+      :items(read_set(node, model.stored_type(leaf)).map(scalar => Value.scalar(scalar)))
     }
   }
 }
 
 // A set is kept sorted, so that equal sets are equal values.
-fn read_set(node: json.Node, kind: Primitive) -> List<Value> {
+fn read_set(node: json.Node, kind: Primitive) -> List<Scalar> {
   var members = Set<Scalar>()
   for item in node.items() {
     scalar = documents.read_scalar(item, kind)
@@ -56,7 +103,7 @@ fn read_set(node: json.Node, kind: Primitive) -> List<Value> {
     members.add(scalar)
   }
 
-  members.keys().sorted_by(scalar => scalar.sort_key()).map(scalar => Value.scalar(scalar))
+  members.keys().sorted_by(scalar => scalar.sort_key())
 }
 
 pub fn write(model: Model, all: Samples) -> Text {

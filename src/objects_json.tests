@@ -6,8 +6,8 @@ const zoo = `
   `
 
 // Returns the objects as they're written back, or else why they're refused.
-fn reread(objects: Str) -> Text {
-  of_model = model.compile(zoo) catch _ { panic("the model is valid") }
+fn reread(objects: Str, source: Str = zoo) -> Text {
+  of_model = model.compile(source) catch _ { panic("the model is valid") }
   found = read(of_model, "[{objects}]") catch refusal { return refusal.message }
   write_lines(of_model, found).join("\n")
 }
@@ -63,4 +63,58 @@ test "keys, references and unique fields are checked across the objects" {
   expect reread(with_dog + `"id": 2, "chip": 5}`) == "Dog 2: chip: it's unique, but 5 is used twice"
   expect reread(with_dog + `"id": 2, "chases": [1, 1]}`)
     == "Dog 2: chases: it's unique, but 1 is used twice"
+}
+
+const clubs = `
+  entity Person {
+    clubs: set<Club> inverse of members
+    key id: int
+    chairs: Club? inverse of chair
+    home: Club inverse of residents
+  }
+
+  entity Club { key name: text, members: list<Person>?, unique chair: Person?, unique residents: set<Person>? }
+  `
+
+// Person 1 lives at club a, chairs b and is a member of both. Person 2 only lives at b.
+fn people(first: Str, second: Str = "") -> Text {
+  objects = `
+    {"$type": "Club", "name": "b", "members": [1, 1], "chair": 1, "residents": [2]},
+    {"$type": "Club", "name": "a", "members": [1], "residents": [1]},
+    {FIRST "$type": "Person", "id": 1}, {SECOND "$type": "Person", "id": 2}
+    `
+  reread(objects.replace("FIRST", first).replace("SECOND", second), clubs)
+}
+
+test "an inverse field is the same whether it's given, in any order, or left out" {
+  first = each("", `"clubs": ["b", "a"],`, `"clubs": ["a", "b"], "chairs": "b", "home": "a",`)
+  expect people(first, each("", `"clubs": [], "chairs": null,`)).lines()[..2] == [
+    `{"$type": "Person", "clubs": ["a", "b"], "id": 1, "chairs": "b", "home": "a"}`,
+    `{"$type": "Person", "clubs": [], "id": 2, "chairs": null, "home": "b"}`,
+  ]
+}
+
+test "an inverse field that's given has to agree with the stored end, and never fills it in" {
+  expect people(`"clubs": ["a"],`)
+    == `Person 1: clubs: it lacks Club "b", which refers to it by members`
+  expect people(`"clubs": ["a", "b", "c"],`)
+    == `Person 1: clubs: there's no Club "c" that refers to it by members`
+  expect people(`"home": "b",`)
+    == `Person 1: home: there's no Club "b" that refers to it by residents`
+  expect people("", `"chairs": "a",`)
+    == `Person 2: chairs: there's no Club "a" that refers to it by chair`
+}
+
+test "a null inverse field means nobody, and has to be optional" {
+  expect people(`"chairs": null,`)
+    == `Person 1: chairs: it lacks Club "b", which refers to it by chair`
+  expect people("", `"clubs": null,`) == "Person 2: clubs: it can't be null"
+  expect people("", `"home": null,`) == "Person 2: home: it can't be null"
+}
+
+test "an inverse field is written as a stored one of its type is" {
+  expect people(`"clubs": ["a", "b", "a"],`) == `[2].clubs[2]: "a" is already in this set`
+  expect people(`"clubs": "a",`) == "[2].clubs: must be a list"
+  expect people(`"home": ["a"],`) == "[2].home: must be a string"
+  expect people(`"home": "a", "home": "b",`) == "[2].home: is given twice"
 }

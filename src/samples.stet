@@ -7,6 +7,9 @@ import ./values { Problem, Scalar, Shape, Value }
 // `fields` has a value of the right shape for each of the entity's stored fields.
 pub data Object { entity: Size, fields: List<Value> }
 
+// The keys that a sample says are in one of its inverse fields. `owner` is the sample's key.
+pub data GivenInverse { inverse: Size, owner: Scalar, label: Text, keys: List<Scalar> }
+
 // The objects are in order of family and key, since rows have no order to keep another one in.
 pub type Samples {
   pub readonly objects: List<Object>,
@@ -50,8 +53,8 @@ pub fn Object.label(self, model: Model) -> Text {
   "{model.entities[@entity].name} {@key(model).json()}"
 }
 
-pub fn Object.problem(self, model: Model, field: Str, reason: Str) -> Problem {
-  Problem { message: "{@label(model)}: {field}: {reason}" }
+pub fn field_problem(label: Str, field: Str, reason: Str) -> Problem {
+  Problem { message: "{label}: {field}: {reason}" }
 }
 
 pub fn Samples.type_of(self, family: Size, key: Scalar) -> Size? { @types.get((family, key)) }
@@ -91,7 +94,7 @@ pub fn of(model: Model, take objects: List<Object>) -> Samples {
         samples.check_references(model, field.shape, value)
         if field.is_unique { check_unique(field, position, value, edit unique_values) }
       } catch problem {
-        fail object.problem(model, field.name, problem.message)
+        fail field_problem(object.label(model), field.name, problem.message)
       }
     }
   }
@@ -105,14 +108,31 @@ fn Samples.check_required_inverses(self, model: Model, object: Object) {
   for at in model.entities[object.entity].inverses {
     inverse = model.inverses[at]
     if inverse.cardinality is :exactly_one and @inverse_keys(at, object.key(model)).is_empty() {
-      source = model.entities[inverse.source].name
-      fail object.problem(
-        model,
-        inverse.name.text,
-        "no {source} refers to it by {inverse.path_text()}",
-      )
+      reason = "no {model.entities[inverse.source].name} refers to it by {inverse.path_text()}"
+      fail field_problem(object.label(model), inverse.name.text, reason)
     }
   }
+}
+
+// Fails unless the field has just the keys that the stored end gives it.
+pub fn Samples.check_given(self, model: Model, given: GivenInverse) {
+  inverse = model.inverses[given.inverse]
+  source = model.entities[inverse.source].name
+  actual = @inverse_keys(given.inverse, given.owner)
+  if first_not_in(given.keys, actual) is some(extra) {
+    reason = "there's no {source} {extra.json()} that refers to it by {inverse.path_text()}"
+    fail field_problem(given.label, inverse.name.text, reason)
+  }
+
+  if first_not_in(actual, given.keys) is some(missing) {
+    reason = "it lacks {source} {missing.json()}, which refers to it by {inverse.path_text()}"
+    fail field_problem(given.label, inverse.name.text, reason)
+  }
+}
+
+fn first_not_in(keys: [Scalar], others: [Scalar]) -> Scalar? {
+  known = Set.of(others)
+  keys.first_where(key => not known.has(key))
 }
 
 fn Samples.check_references(self, model: Model, shape: Shape, value: Value) {

@@ -148,7 +148,7 @@ fn blank(shape: Shape) -> List<Slot> {
   }
 }
 
-fn width(shape: Shape) -> Size {
+pub fn width(shape: Shape) -> Size {
   claim result == width_of(shape)
 
   match shape {

@@ -3,6 +3,7 @@ import cli
 import io
 import scan
 import system
+import ./indexes
 import ./mapping { Mapping }
 import ./objects_json
 import ./rebuild
@@ -76,7 +77,10 @@ fn read_rows(mapped: Mapping, file: cli.FileOrDash) -> Samples {
 
 fn run(command: Command) {
   output = match command {
-    :tables(model) => sql.definitions(read_model(model).tables)
+    :tables(model) => {
+      mapped = read_model(model)
+      sql.definitions(mapped.tables, indexes.of(mapped))
+    }
     :split(model, objects, options) => {
       mapped = read_model(model)
       rows = split.into_rows(mapped, read_objects(mapped, objects))

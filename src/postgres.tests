@@ -6,6 +6,7 @@ import server/db
 import server/test_db
 import ./damage
 import ./generated
+import ./indexes
 import ./mapping { Home, Mapping }
 import ./objects_json
 import ./rebuild
@@ -32,7 +33,7 @@ fn inserts(mapped: Mapping, rows: Database) -> Text {
 fn create(model: Str) -> Mapping {
   mapped = mapping.compile(model)
   run("DROP SCHEMA public CASCADE; CREATE SCHEMA public;")
-  run(sql.definitions(mapped.tables))
+  run(sql.definitions(mapped.tables, indexes.of(mapped)))
   mapped
 }
 

@@ -33,6 +33,9 @@ pub data Table {
   foreign_keys: List<ForeignKey> = [],
 }
 
+// An index on one column. It's no part of its table's definition.
+pub data Index { table: Size, column: Size }
+
 // A cell for each of a table's columns.
 pub type Row = List<Scalar?>
 

@@ -1,10 +1,10 @@
 // Writes tables and their rows as PostgreSQL statements.
 import ./names
 import ./order { Timing }
-import ./schema { Check, Column, Condition, Database, ForeignKey, Table }
+import ./schema { Check, Column, Condition, Database, ForeignKey, Index, Table }
 import ./values { Primitive, Scalar }
 
-pub fn definitions(tables: [Table]) -> Text {
+pub fn definitions(tables: [Table], indexes: [Index] = []) -> Text {
   plan = schema.creation_plan(tables)
 
   // A key's index shares its name with the tables. If PostgreSQL chose it, it could take the name
@@ -33,6 +33,12 @@ pub fn definitions(tables: [Table]) -> Text {
     )
   }
 
+  // They're named last, so that none of them changes another name.
+  if not indexes.is_empty() {
+    lines = indexes.map(index => create_index(tables[index.table], index.column, edit taken))
+    statements.push("-- These indexes serve the inverse fields.\n" + lines.join(""))
+  }
+
   statements.join("\n")
 }
 
@@ -58,6 +64,11 @@ fn create_table(table: Table, constraints: [Text]) -> Text {
   }
 
   text + "  " + constraints.join(",\n  ") + "\n);\n"
+}
+
+fn create_index(table: Table, column: Size, edit taken: names.Names) -> Text {
+  name = taken.allocate(taken.with_suffix("{table.name}_{table.columns[column].name}", "_idx"))
+  "CREATE INDEX {quoted(name)} ON {quoted(table.name)} {column_list(table, [column])};\n"
 }
 
 fn column_definition(column: Column) -> Text {

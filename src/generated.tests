@@ -1,5 +1,6 @@
 // Makes up a model and objects for it, as text. It shares no code with the program, and
 // writes each object just as `rebuild` should print it.
+import json
 import random
 
 // A mistake that a case can have in just one place, and some words of the message that refuses it.
@@ -12,6 +13,8 @@ pub table Flaw    | words: Str {
   wrong_target    | " is no "
   repeated_unique | "is used twice"
   repeated_in_set | "is already in this set"
+  extra_referrer  | "that refers to it by"
+  lost_referrer   | "it lacks"
 }
 
 pub data Case { model: Text, objects: List<Text>, has_flaw: Bool }
@@ -128,12 +131,20 @@ data Entity {
   fields: List<Field> = [],
   key_type: Plain = fixed_types[0],
   keys: List<Text> = [],
+  // Its declaration, which has just its own fields.
+  heading: Text = "",
+  declared: List<Text> = [],
 }
+
+data Object { entity: Int, key: Text, members: List<Text> }
+
+fn Object.json(self) -> Text { "\{{@members.join(", ")}}" }
 
 type Maker {
   rng: random.Rng,
   entities: List<Entity> = [],
   value_types: List<List<Field>> = [],
+  objects: List<Object> = [],
   // The values that the unique fields have had.
   used: Set<Text> = Set(),
   // Lists nest, so only a few of a case's can be long.
@@ -142,8 +153,9 @@ type Maker {
   flaw: Flaw?,
 }
 
-// A case may have no place for the flaw, and is then valid.
-pub fn make(seed: Int, flaw: Flaw? = none) -> Case {
+// A case may have no place for the flaw, and is then valid. Without `has_inverses`, it's the same
+// case but for its inverse fields.
+pub fn make(seed: Int, flaw: Flaw? = none, has_inverses: Bool = true) -> Case {
   var maker = Maker { rng: random.new(seed), flaw }, model = ""
   for id, name in maker.rng.sample(entity_names, 1 + maker.rng.below(7)) {
     is_subtype = id > 0 and maker.rng.chance(0.65)
@@ -158,18 +170,28 @@ pub fn make(seed: Int, flaw: Flaw? = none) -> Case {
   for id in 0..maker.rng.below(4) {
     names = maker.rng.sample(field_names, maker.rng.below(4))
     fields = names.map(name => Field { name, kind: maker.kind(2) })
-    model.add("value V{id} \{ {maker.write_fields(fields)} }\n")
+    model.add("value V{id} \{ {maker.write_fields(fields).join(", ")} }\n")
     maker.value_types.push(fields)
   }
 
-  var declarations = List.filled_by(maker.entities.size, id => maker.declare(id))
-  var objects = List<Text>()
-  for entity in copy maker.entities {
-    for key in entity.keys { objects.push(maker.object(entity, key)) }
+  for id in 0..maker.entities.size { maker.declare(id) }
+  for id, entity in copy maker.entities {
+    for key in entity.keys {
+      members = maker.object_members(entity, key)
+      maker.objects.push(Object { entity: id, key, members })
+    }
   }
 
-  maker.rng.shuffle(edit declarations)
-  maker.rng.shuffle(edit objects)
+  var shuffler = copy maker.rng
+  if has_inverses {
+    for _ in 0..6 { maker.add_inverse() }
+  }
+
+  var declarations =
+    maker.entities.map(entity => "{entity.heading} \{ {entity.declared.join(", ")} }")
+  var objects = maker.objects.map(object => object.json())
+  shuffler.shuffle(edit declarations)
+  shuffler.shuffle(edit objects)
   Case { model: model + declarations.join("\n"), objects, has_flaw: maker.flaw != flaw }
 }
 
@@ -196,8 +218,8 @@ fn Maker.choose_keys(edit self, root: Int) {
   }
 }
 
-// Gives the entity its fields, and returns its declaration.
-fn Maker.declare(edit self, id: Int) -> Text {
+// Gives the entity its fields and its declaration.
+fn Maker.declare(edit self, id: Int) {
   lineage = @entities[id].lineage
   parent = lineage.get(lineage.size - 2)
   inherited: List<Field> = if parent is some(above) { @entities[above].fields } else { [] }
@@ -217,7 +239,8 @@ fn Maker.declare(edit self, id: Int) -> Text {
   }
 
   keyword = if @entities[id].keys.is_empty() { "abstract entity" } else { "entity" }
-  "{keyword} {@entities[id].name} {heading} \{ {@write_fields(own)} }"
+  @entities[id].heading = "{keyword} {@entities[id].name} {heading}"
+  @entities[id].declared = @write_fields(own)
 }
 
 fn Maker.has_subtypes(self, id: Int) -> Bool {
@@ -267,12 +290,10 @@ fn Maker.kind(edit self, depth: Int) -> Kind {
   if @rng.chance(0.4) { :optional(base) } else { base }
 }
 
-fn Maker.write_fields(self, fields: [Field]) -> Text {
-  fields
-    .map(field => {
-      "{if field.role is :plain { "" } else { "{field.role} " }}{field.name}: {@write_kind(field.kind)}"
-    })
-    .join(", ")
+fn Maker.write_fields(self, fields: [Field]) -> List<Text> {
+  fields.map(field => {
+    "{if field.role is :plain { "" } else { "{field.role} " }}{field.name}: {@write_kind(field.kind)}"
+  })
 }
 
 fn Maker.write_kind(self, kind: Kind) -> Text {
@@ -286,11 +307,11 @@ fn Maker.write_kind(self, kind: Kind) -> Text {
   }
 }
 
-fn Maker.object(edit self, entity: Entity, key: Str) -> Text {
+fn Maker.object_members(edit self, entity: Entity, key: Str) -> List<Text> {
   start: List<Text> = ["\"$type\": \"{entity.name}\""]
   other_key = @keys_of(entity.lineage[0]).first_where(other => other != key).map(other => "{other}")
   written: Text = if other_key is some(other) and @plants(:repeated_key) { other } else { key }
-  "\{{(start + @members(entity.fields, written)).join(", ")}}"
+  start + @members(entity.fields, written)
 }
 
 fn Maker.members(edit self, fields: [Field], key: Str = "") -> List<Text> {
@@ -392,4 +413,93 @@ fn Maker.choices(self, leaf: Kind) -> List<Text> {
     :reference(id) => @keys_of(id)
     else => panic("only a leaf has choices")
   }
+}
+
+// The names that lead from some fields to a reference.
+data Route { names: List<Text>, target: Int, is_unique: Bool }
+
+fn Maker.routes(self, fields: [Field]) -> List<Route> {
+  fields.flat_map(field => @routes_from(field, field.kind))
+}
+
+fn Maker.routes_from(self, field: Field, kind: Kind) -> List<Route> {
+  match kind {
+    :plain(_) => []
+    :reference(target) => [Route { names: [field.name], target, is_unique: field.role is :unique }]
+    :embedded(id) =>
+      @routes(@value_types[id]).map(route => Route { ..route, names: [field.name] + route.names })
+    :optional(inner) | :list(inner) | :set(inner) => @routes_from(field, inner)
+  }
+}
+
+// Declares an inverse field at any place in an entity, and gives it in each object that has it.
+fn Maker.add_inverse(edit self) {
+  source = @rng.below(@entities.size)
+  routes = @routes(@entities[source].fields)
+  route = @rng.choice(routes) else return
+  below = List.filled_by(@entities.size, id => id).filter(id => @is_a(id, route.target))
+  owner = below[@rng.below(below.size)]
+  free_names = field_names.filter(name => not @is_taken(owner, name))
+  name = @rng.choice(free_names) else return
+
+  kind = @inverse_kind(source, route, owner)
+  place = @rng.below(@entities[owner].declared.size + 1)
+  inherited =
+    @entities[owner].lineage.filter(id => id != owner).sum(id => @entities[id].declared.size)
+  declaration = "{name}: {@write_kind(kind)} inverse of {route.names.join(".")}"
+  @entities[owner].declared.insert(place, declaration)
+  for at in 0..@objects.size {
+    if not @is_a(@objects[at].entity, owner) { continue }
+    keys = @given_referrers(source, @referrers(source, route, @objects[at].key))
+    value: Text = if kind is :set(_) { "[{keys.join(", ")}]" } else { keys.first() else "null" }
+    @objects[at].members.insert(1 + inherited + place, "\"{name}\": {value}")
+  }
+}
+
+fn Maker.is_a(self, id: Int, ancestor: Int) -> Bool { @entities[id].lineage.has(ancestor) }
+
+fn Maker.is_taken(self, id: Int, name: Str) -> Bool {
+  any other, entity in @entities {
+    (@is_a(id, other) or @is_a(other, id))
+      and entity.declared.any(field => field.words().has("{name}:"))
+  }
+}
+
+fn Maker.inverse_kind(edit self, source: Int, route: Route, owner: Int) -> Kind {
+  if not route.is_unique or @rng.chance(0.3) { return :set(:reference(source)) }
+  has_gaps = @keys_of(owner).any(key => @referrers(source, route, key).is_empty())
+
+  // Losing its only referrer would make a required field null, which is another mistake.
+  if has_gaps or @flaw == :lost_referrer {
+    :optional(:reference(source))
+  } else {
+    :reference(source)
+  }
+}
+
+// Asks each object of the source and its subtypes whether its JSON has the key along the route.
+fn Maker.referrers(self, source: Int, route: Route, key: Str) -> List<Text> {
+  wanted = parsed(key)
+  found = @objects.filter(
+    object => @is_a(object.entity, source)
+      and leads_to(parsed(object.json()).root(), route.names, wanted.root())
+  )
+  @keys_of(source).filter(candidate => found.any(object => object.key == candidate))
+}
+
+fn parsed(text: Str) -> json.Doc {
+  json.parse(text) catch _ { panic("it's JSON") }
+}
+
+fn leads_to(node: json.Node, names: [Text], key: json.Node) -> Bool {
+  if node.as_list() is some(items) { return items.any(item => leads_to(item, names, key)) }
+  if names.is_empty() { node.equals(key) } else { leads_to(node.at(names[0]), names[1..], key) }
+}
+
+// Returns the keys, with one too many or too few if this is the place for the case's flaw.
+fn Maker.given_referrers(edit self, source: Int, keys: [Text]) -> List<Text> {
+  others = without(@entities[source].key_type.values, keys)
+  if not others.is_empty() and @plants(:extra_referrer) { return @rng.sample(others, 1) + keys }
+  if not keys.is_empty() and @plants(:lost_referrer) { return @rng.sample(keys, keys.size - 1) }
+  keys
 }

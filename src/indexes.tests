@@ -1,3 +1,4 @@
+import ./generated
 import ./sql
 
 fn indexed(source: Str) -> Text {
@@ -63,4 +64,29 @@ test "an index's name is cut ahead of its suffix, and numbered if it's taken" {
     "CREATE INDEX \"{long[..59]}_idx\" ON \"{long}\" (\"x_id\");",
     "CREATE INDEX \"{long[..59]}_i_2\" ON \"{long}\" (\"y_id\");",
   ]
+}
+
+// Goes by the comment beside the column, and by the types that its table holds.
+fn holds_path(mapped: Mapping, index: Index, inverse: Inverse) -> Bool {
+  (entity, path) = mapped.tables[index.table].columns[index.column].origin.cut('.')
+  var table = index.table
+  while table >= mapped.layout.tables.size { table = mapped.tables[table].foreign_keys[0].target }
+  declarer = mapped.model.entities.find_where(other => other.name == entity) else return false
+  path?.replace("[]", "") == inverse.path_text()
+    and mapped.model.is_a(inverse.source, declarer)
+    and mapped.layout.tables[table].holds.any(held => mapped.model.is_a(held, inverse.source))
+}
+
+test "a column is indexed just if it holds an inverse's path, and leads no key" (seed: Int) {
+  mapped = mapping.compile(generated.make(seed).model)
+  indexes = of(mapped)
+  for at, table in mapped.tables {
+    leaders = (table.unique_keys + [table.primary_key()]).map(key => key[0])
+    for column in 0..table.columns.size {
+      index = Index { table: at, column }
+      is_needed = not leaders.has(column)
+        and mapped.model.inverses.any(inverse => holds_path(mapped, index, inverse))
+      expect indexes.count(other => other == index) == if is_needed { 1 } else { 0 }
+    }
+  }
 }

@@ -89,6 +89,25 @@ test "the cases have every kind of key, decimal and unique field, and long lists
       + "unique list, unique required value, unique set, whole decimal"
 }
 
+test "the cases have every kind of inverse field" {
+  var seen = Set<Text>()
+  for seed in 0..case_count {
+    model = mapping.compile(generated.make(seed).model).model
+    for inverse in model.inverses {
+      (owner, source) = (model.entities[inverse.declared_by], model.entities[inverse.source])
+      seen.add("{inverse.cardinality}")
+      if source.concrete_types.size > 1 { seen.add("{model.family_of(inverse.source).strategy}") }
+      if owner.concrete_types.size > 1 { seen.add("inherited") }
+      if inverse.path.size > 1 { seen.add("dotted") }
+      seen.add(if owner.family == source.family { "one family" } else { "two families" })
+    }
+  }
+
+  expect seen.keys().sorted().join(", ")
+    == "at_most_one, concrete, dotted, exactly_one, inherited, joined, many, one family, single, "
+      + "two families"
+}
+
 test "PostgreSQL creates the tables, accepts the rows and gives the objects back" {
   set_time_limit(120s)
   test_db.connect(connection => with db.Pool = db.new_pool(), db.Db = connection {
@@ -195,7 +214,7 @@ fn is_hidden_from_constraints(mapped: Mapping, rows: Database, refusal: Str) -> 
 
 // Returns what PostgreSQL and `rebuild` each made of a case's damaged rows.
 fn damage_outcomes(seed: Int) -> Set<Text> {
-  case = generated.make(seed)
+  case = generated.make(seed, has_inverses: false)  // No constraint covers those.
   mapped = create(case.model)
   valid = split.into_rows(mapped, objects_json.read(mapped.model, case.objects_json()))
   copies = damage.copies(mapped, valid, seed)
@@ -270,7 +289,7 @@ test "deleting objects deletes all of their rows, unless one that's left refers 
   set_time_limit(120s)
   test_db.connect(connection => with db.Pool = db.new_pool(), db.Db = connection {
     for seed in 0..case_count / 2 {
-      case = generated.make(seed)
+      case = generated.make(seed, has_inverses: false)  // No constraint covers those.
       mapped = load(case.model, case.objects_json())
       objects = objects_json.read(mapped.model, case.objects_json()).objects
       var changes = List<Text>(), expected = List<Text>()

@@ -21,6 +21,18 @@ test "any valid objects come back from their rows' JSON, whatever order the rows
   expect lines_of(mapped, rebuild.from_rows(mapped, reread)) == case.objects.sorted()
 }
 
+test "inverse fields change no table or row, and are worked out if they're left out" (seed: Int) {
+  (case, plain) = (generated.make(seed), generated.make(seed, has_inverses: false))
+  (mapped, plain_mapped) = (mapping.compile(case.model), mapping.compile(plain.model))
+  expect mapped.tables == plain_mapped.tables
+
+  rows = make(plain_mapped, objects_json.read(plain_mapped.model, plain.objects_json())).rows
+  for objects in [case.objects_json(), plain.objects_json()] {
+    trip = make(mapped, objects_json.read(mapped.model, objects))
+    expect trip.rows == rows and lines_of(mapped, trip.rebuilt) == case.objects.sorted()
+  }
+}
+
 // Expects the text's cell and its object to be safe to print, and to read back as that text.
 fn expect_shown(text: Str) {
   mapped = mapping.compile(`entity A { key id: text }`)

@@ -9,7 +9,9 @@ import ./values { Leaf, Primitive, Scalar, Shape, Value }
 const type_member = "$type"
 
 pub fn read(model: Model, source: [u8]) -> Samples {
-  claim if succeeds { samples.are_distinct(model, result.objects) }
+  claim if succeeds {
+    samples.are_distinct(model, result.objects) and result.ends_agree(model)
+  }
 
   var given = List<GivenInverse>()
   objects = documents.parse(source, root => root.items().map(node => {

@@ -14,6 +14,7 @@ pub fn from_rows(mapped: Mapping, rows: Database) -> Samples {
   claim if succeeds {
     samples.are_distinct(mapped.model, result.objects)
       and storage.stores(mapped, result.objects, rows)
+      and result.ends_agree(mapped.model)
   }
 
   // No row or cell is dropped, added or mended.

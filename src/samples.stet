@@ -61,7 +61,20 @@ pub fn Samples.type_of(self, family: Size, key: Scalar) -> Size? { @types.get((f
 
 // Returns the keys in one object's inverse field, in ascending order.
 pub fn Samples.inverse_keys(self, inverse: Size, owner: Scalar) -> List<Scalar> {
+  claim every key: Scalar { result.has(key) == @is_in_inverse(inverse, owner, key) }
+  claim result.all_distinct(key => key)
+
   @inverses[inverse].to(owner)
+}
+
+pub spec fn Samples.is_in_inverse(self, inverse: Int, owner: Scalar, key: Scalar) -> Bool {
+  @inverses.get(inverse) is some(found) and found.has(owner, key)
+}
+
+// Whether an object is in an inverse field exactly when it refers to that field's owner.
+pub spec fn Samples.ends_agree(self, model: Model) -> Bool {
+  @inverses.size == model.inverses.size
+    and every at, inverse in model.inverses { @inverses[at].agree_with(model, inverse, @objects) }
 }
 
 pub fn of(model: Model, take objects: List<Object>) -> Samples {
@@ -70,6 +83,7 @@ pub fn of(model: Model, take objects: List<Object>) -> Samples {
   // No object is dropped or changed.
   claim if succeeds { is_permutation(result.objects, old objects) }
   claim if succeeds { are_distinct(model, result.objects) }
+  claim if succeeds { result.ends_agree(model) }
 
   objects.sort_by(object => (model.entities[object.entity].family, object.key(model).sort_key()))
   var types = Map<(Size, Scalar), Size>()

@@ -36,6 +36,27 @@ pub proof fn objects_come_back(mapped: Mapping, objects: Samples, rows: Database
   }
 }
 
+// So their inverse fields come back too, since both the samples' ends and `rebuild`'s agree.
+pub proof fn inverses_come_back(
+  mapped: Mapping,
+  objects: Samples,
+  rows: Database,
+  inverse: Size,
+  owner: Scalar,
+  key: Scalar,
+) {
+  require samples.are_distinct(mapped.model, objects.objects), objects.ends_agree(mapped.model)
+  claim if split.into_rows(mapped, objects) returns made {
+    if storage.have_same_rows(made, rows) {
+      if rebuild.from_rows(mapped, rows) returns rebuilt {
+        rebuilt.is_in_inverse(inverse, owner, key) == objects.is_in_inverse(inverse, owner, key)
+      }
+    }
+  }
+
+  objects_come_back(mapped, objects, rows)
+}
+
 proof fn loses_no_object(mapped: Mapping, rows: Database, a: [Object], b: [Object]) {
   require samples.are_distinct(mapped.model, a), stores(mapped, a, rows)
   require samples.are_distinct(mapped.model, b), stores(mapped, b, rows)

@@ -77,6 +77,16 @@ pub spec fn Samples.ends_agree(self, model: Model) -> Bool {
     and every at, inverse in model.inverses { @inverses[at].agree_with(model, inverse, @objects) }
 }
 
+// Whether somebody is in each of the object's inverse fields of plain type T.
+pub spec fn Samples.has_required_inverses(self, model: Model, object: Object) -> Bool {
+  entity = model.entities.get(object.entity) else return false
+  every at in entity.inverses {
+    model.inverses.get(at)?.cardinality != :exactly_one
+      or (object.key_in(model) is some(owner)
+        and any key: Scalar { @is_in_inverse(at, owner, key) })
+  }
+}
+
 pub fn of(model: Model, take objects: List<Object>) -> Samples {
   require objects.all(object => object.fits(model))
 
@@ -84,6 +94,9 @@ pub fn of(model: Model, take objects: List<Object>) -> Samples {
   claim if succeeds { is_permutation(result.objects, old objects) }
   claim if succeeds { are_distinct(model, result.objects) }
   claim if succeeds { result.ends_agree(model) }
+  claim if succeeds {
+    every object in result.objects { result.has_required_inverses(model, object) }
+  }
 
   objects.sort_by(object => (model.entities[object.entity].family, object.key(model).sort_key()))
   var types = Map<(Size, Scalar), Size>()
@@ -119,6 +132,8 @@ pub fn of(model: Model, take objects: List<Object>) -> Samples {
 }
 
 fn Samples.check_required_inverses(self, model: Model, object: Object) {
+  claim succeeds == @has_required_inverses(model, object)
+
   for at in model.entities[object.entity].inverses {
     inverse = model.inverses[at]
     if inverse.cardinality is :exactly_one and @inverse_keys(at, object.key(model)).is_empty() {
@@ -130,6 +145,10 @@ fn Samples.check_required_inverses(self, model: Model, object: Object) {
 
 // Fails unless the field has just the keys that the stored end gives it.
 pub fn Samples.check_given(self, model: Model, given: GivenInverse) {
+  claim succeeds == every key: Scalar {
+    given.keys.has(key) == @is_in_inverse(given.inverse, given.owner, key)
+  }
+
   inverse = model.inverses[given.inverse]
   source = model.entities[inverse.source].name
   actual = @inverse_keys(given.inverse, given.owner)

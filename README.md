@@ -52,10 +52,43 @@ So `Company` is many-to-one, and `set<Company>` or `list<Company>` is many-to-ma
 before the field's name, they're one-to-one and one-to-many. examples/shop.sql shows what
 examples/shop.model becomes.
 
+### Naming a relationship from both ends
+
+An entity's field that ends in `inverse of PATH` isn't stored. It holds the objects that refer to
+this one along PATH, each once, so the two ends can't disagree.
+
+    value Line { product: Product, quantity: int }
+
+    entity Order { key id: int, customer: Customer, lines: list<Line> }
+    entity Card { key id: int, unique holder: Customer }
+    entity Product { key code: text, sold_in: set<Order> inverse of lines.product }
+
+    entity Customer {
+      key id: int
+      orders: set<Order> inverse of customer
+      card: Card? inverse of holder
+    }
+
+- Its type is `set<T>`, for an entity T, and it holds T's subtypes too. If PATH is a `unique` field,
+  it can also be `T?` or `T`. It's inherited, and can't be `key`, `unique` or in a value.
+- PATH is a stored field of T, and then any fields of embedded values. It passes through lists, sets
+  and optionals, and ends at its first reference, which is to the inverse's entity or a supertype.
+- A sample can leave it out. If it's given, it has to agree with the stored end, which is never
+  filled in from it. Null means nobody, and only fits `T?`. `rebuild` and `check` always print it.
+- With plain `T`, an object that nobody refers to is refused, though not by the database.
+- It adds no table, column, constraint or row. `tables` ends with an index for each column that it's
+  read by, unless that's the first of a primary key or a unique constraint, as `holder_id` is:
+
+      -- These indexes serve the inverse fields.
+      CREATE INDEX "order_customer_id_idx" ON "order" ("customer_id");
+      CREATE INDEX "order_lines_product_code_idx" ON "order_lines" ("product_code");
+
+Try `out/tablemap check examples/orders.model examples/orders.json`.
+
 ## Objects and rows
 
 Objects are a JSON array. Each has a `$type`, and a reference is the key of another object in the
-array. An optional field is absent if it's null or left out.
+array. A stored optional field is absent if it's null or left out.
 
     [{"$type": "Person", "id": 1, "email": "ada@example.com", "address": {}, "phones": ["2", "1"]},
      {"$type": "Company", "id": 2, "email": "hi@example.com", "contact": 1, "partners": []}]
@@ -84,15 +117,22 @@ The sizes of an entry and a row are counted after compression, so a longer text 
   list gets a row for each item, numbered from 0, and no others (src/storage.stet). Which tables a
   strategy gives an object, and the subtype that's stored beside a reference, are only tested. So is
   that no row is made twice, and that the cells of an absent value or of another subtype are null.
+- An inverse field holds exactly the objects of its types that refer to its owner along its path,
+  each once and in ascending order (src/referrers.stet). If `rebuild` accepts `split`'s rows, it
+  holds the same ones afterwards. Finding a type's subtypes, and the fields that a path's names
+  stand for, is only tested.
+- The keys that a sample gives for an inverse field are accepted exactly if they're those, and no
+  object is accepted with nobody in an inverse of plain type `T` (src/samples.stet). Finding the
+  given fields in the JSON, and printing inverse fields, are only tested.
 - No two fields, or parts of one, share a column or a list's table, or take the column of a key, a
   subtype or a position. A set's item is the end of its row's key, by design.
 - No two tables have the same name, nor do two columns of one table, and no name is so long that
-  PostgreSQL would cut it, or the name of a table's array type. The names of keys, and avoiding
-  PostgreSQL's own names, are only tested.
+  PostgreSQL would cut it, or the name of a table's array type. The names of keys and indexes, and
+  avoiding PostgreSQL's own names, are only tested.
 
 **Checked on every run.** Each check is proved to establish its rule, and stops the run otherwise.
-- Each field of each concrete entity is in one of its tables, no two entities have the same name,
-  and a table that several types share has a subtype column.
+- Each stored field of each concrete entity is in one of its tables, no two entities have the same
+  name, and a table that several types share has a subtype column.
 - A set's items are in ascending order when they're stored.
 - `rebuild` only succeeds if its objects split into exactly the rows that it was given, and none of
   those is there twice. So it drops and mends nothing.
@@ -106,13 +146,16 @@ The sizes of an entry and a row are counted after compression, so a longer text 
 - The whole trip, on generated models. They have every strategy, keys of every type, name and
   position, decimals of 1 to 18 digits, every kind of `unique` field, lists of up to 300 items, and
   names that collide. A script takes 50,000 objects, and a list as long, through the built program.
+- That those models' inverse fields hold what a slow search of the objects' JSON finds, that they
+  change no table, constraint or row, and that just the right columns are indexed. A script takes
+  a customer with 50,000 orders, and 50,000 with one each, through the built program.
 - On a real PostgreSQL, with 100 of those models: that the SQL runs, that it accepts the rows, and
   that the objects come back from it. With a row or a cell damaged, the constraints refuse just what
   `rebuild` does, but for the mistakes that NOTES.md says they can't see. With 50 of them, deleting
   an object or a whole family deletes all of its rows, and is refused just if an object that's left
-  refers to it.
+  refers to it. The damage and the deletions are tried without the inverse fields.
 - That generated objects with one planted mistake are refused for it: a value that doesn't fit, a
-  missing or extra field, a reference to nothing or to the wrong type, or a repeated key, unique
-  value or set item.
+  missing or extra field, a reference to nothing or to the wrong type, a repeated key, unique
+  value or set item, or an inverse field with an object too many or too few.
 - That invalid models and damaged rows are refused.
 - That `check` shows every text exactly, in a report that one long text doesn't blow up.

@@ -118,9 +118,9 @@ The sizes of an entry and a row are counted after compression, so a longer text 
   strategy gives an object, and the subtype that's stored beside a reference, are only tested. So is
   that no row is made twice, and that the cells of an absent value or of another subtype are null.
 - An inverse field holds exactly the objects of its types that refer to its owner along its path,
-  each once and in ascending order (src/referrers.stet). If `rebuild` accepts `split`'s rows, it
-  holds the same ones afterwards. Finding a type's subtypes, and the fields that a path's names
-  stand for, is only tested.
+  each once (src/referrers.stet). If `rebuild` accepts `split`'s rows, it holds the same ones
+  afterwards. Finding a type's subtypes, and the fields that a path's names stand for, is only
+  tested. So is how two keys compare when they're sorted.
 - The keys that a sample gives for an inverse field are accepted exactly if they're those, and no
   object is accepted with nobody in an inverse of plain type `T` (src/samples.stet). Finding the
   given fields in the JSON, and printing inverse fields, are only tested.

@@ -33,5 +33,6 @@ for customers in 1 "$count"; do
   cmp objects rebuilt
 
   "$PROGRAM" check model objects > report
-  tail -n 1 report | tr -d , | grep -q "$((customers + count)) rows in 2 tables and came back the same"
+  rows=$((customers + count))
+  tail -n 1 report | tr -d , | grep -q "became $rows rows in 2 tables and came back the same"
 done

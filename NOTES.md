@@ -1,7 +1,11 @@
 # Notes
 
 ## Open questions about the spec
-None.
+- Should `without flag` be allowed on a value that can be there with all of its columns null, such
+  as `Address { street: text?, city: text? }`? Its ticket allows any optional embedded value, but an
+  empty one would then come back absent, against SPEC.md and rules 1 and 2. So the model is refused,
+  naming the field. Allowing it would mean giving up those rules for such a field, or making its
+  empty value invalid.
 
 ## Rules that must always hold
 1. Every valid object comes back from its rows with the same subtype, values and list order, and
@@ -15,6 +19,9 @@ None.
 7. The two ends of a relationship never disagree: an object is in an inverse field exactly when it's
    of the field's type, or a subtype, and refers to the field's owner along the field's path.
 8. Adding an inverse field changes no table, constraint or row.
+9. Neither the database nor `rebuild` accepts a half-filled value, with a flag or without: one that
+   has something in one of its columns, and null in another that it needs.
+10. `without flag` only changes the answers for a model that says it.
 
 ## Other rules
 - A model is refused if a table would have over 1,600 columns, or if lists nest over 31 deep, since
@@ -23,6 +30,8 @@ None.
 - A value can have 10,000 fields, counting those of the values in it, and values can nest 100 deep.
 - After a field's type, `inverse` begins the next field unless `of` follows it. An inverse field
   can't have the name of another field, stored or inverse, that its entity declares or inherits.
+- After a field's type, `without` begins the next field unless `flag` follows it. A field that's
+  `without flag` leaves its `has_` name free for another column.
 - All input and output is UTF-8, and the SQL leaves it to the client to tell PostgreSQL so. A
   model's lines can end in LF, CR LF or CR.
 - An `int` has 64 bits, a decimal has at most 18 digits, a date is in the years 1 to 9999, and a

@@ -1,12 +1,12 @@
 // Flattens a field's value into the slots of one row, and reads it back.
 //
 // A slot is a cell, or the rows of a list. Every value of a shape takes the same slots:
-// - A leaf takes one cell, which is null if it's optional and absent.
+// - A leaf takes one cell.
 // - An embedded value takes its members' slots, one after another.
 // - A list takes one slot, which holds a row for each item.
-// - An optional embedded value or list has a flag ahead of its slots. Nulls alone couldn't tell an
-//   absent one from an empty one.
-import ./values { Member, Scalar, Shape, Value }
+// - An optional value's cells are null if it's absent. It may also have a flag ahead of its slots,
+//   and has to if nulls alone couldn't tell an absent one from an empty one.
+import ./values { Absence, Member, Scalar, Shape, Value }
 
 pub type Slot = cell(Scalar?) | rows(List<List<Slot>>)
 
@@ -34,9 +34,9 @@ proof fn holds_one_value(shape: Shape, slots: [Slot], a: Value, b: Value) {
 }
 
 // An absent embedded value is never stored like one that's there, however empty that is.
-pub proof fn absent_is_distinct(members: List<Member>, fields: List<Value>) {
-  claim if flatten(:optional(:embedded(members)), :absent) returns absent {
-    if flatten(:optional(:embedded(members)), :embedded(fields)) returns present {
+pub proof fn absent_is_distinct(members: List<Member>, absence: Absence, fields: List<Value>) {
+  claim if flatten(:optional(:embedded(members), absence), :absent) returns absent {
+    if flatten(:optional(:embedded(members), absence), :embedded(fields)) returns present {
       absent != present
     }
   }
@@ -52,10 +52,12 @@ pub fn flatten(shape: Shape, value: Value) -> List<Slot> {
       :scalar(scalar) = value else panic("a leaf holds a scalar")
       [:cell(scalar)]
     }
-    :optional(inner) => {
+    :optional(inner, absence) => {
       is_present = value is not :absent
       slots = if is_present { flatten(inner, value) } else { blank(inner) }
-      if inner is :leaf(_) { slots } else { [Slot.cell(:bool(is_present))] + slots }
+      if absence is :flag { return [Slot.cell(:bool(is_present))] + slots }
+      if is_present and are_null(slots) { panic("a value without a flag fills a cell") }
+      slots
     }
     :embedded(members) => {
       :embedded(fields) = value else panic("an embedded value holds fields")
@@ -89,12 +91,8 @@ pub fn unflatten(shape: Shape, slots: [Slot]) -> Value? {
 
   match shape {
     :leaf(_) => if slots is [:cell(some(scalar))] { :scalar(scalar) } else { none }
-    :optional(inner) if inner is :leaf(_) => if slots is [:cell(none)] {
-      :absent
-    } else {
-      unflatten(inner, slots)
-    }
-    :optional(inner) => {
+    :optional(inner, :nulls) => if are_null(slots) { :absent } else { unflatten(inner, slots) }
+    :optional(inner, :flag) => {
       [:cell(some(:bool(is_present))), ..] = slots else return none
       if is_present { unflatten(inner, slots[1..]) } else { :absent }
     }
@@ -130,14 +128,19 @@ pub fn unflatten(shape: Shape, slots: [Slot]) -> Value? {
   }
 }
 
+// Returns whether every cell is null. A list's rows don't count.
+fn are_null(slots: [Slot]) -> Bool { slots.all(slot => slot is not :cell(some(_))) }
+
 // The slots of a value that isn't there: its cells are null, and its lists have no rows.
 fn blank(shape: Shape) -> List<Slot> {
   claim result.size == width_of(shape)
   claim if shape is :leaf(_) { result is [:cell(none)] }
+  claim not fills_a_cell(result)
 
   match shape {
-    :leaf(_) | :optional(:leaf(_)) => [:cell(none)]
-    :optional(inner) => [Slot.cell(none)] + blank(inner)
+    :leaf(_) => [:cell(none)]
+    :optional(inner, :nulls) => blank(inner)
+    :optional(inner, :flag) => [Slot.cell(none)] + blank(inner)
     :embedded(members) => {
       var slots = List<Slot>()
       for member in members { slots.append(blank(member.shape)) }
@@ -152,8 +155,9 @@ pub fn width(shape: Shape) -> Size {
   claim result == width_of(shape)
 
   match shape {
-    :leaf(_) | :optional(:leaf(_)) | :collection(_, _) => 1
-    :optional(inner) => 1 + width(inner)
+    :leaf(_) | :collection(_, _) => 1
+    :optional(inner, :nulls) => width(inner)
+    :optional(inner, :flag) => 1 + width(inner)
     :embedded(members) => {
       var total: Size = 0
       for member in members { total += width(member.shape) }
@@ -167,8 +171,9 @@ spec fn width_of(shape: Shape) -> Int {
   claim result >= 0
 
   match shape {
-    :leaf(_) | :optional(:leaf(_)) | :collection(_, _) => 1
-    :optional(inner) => 1 + width_of(inner)
+    :leaf(_) | :collection(_, _) => 1
+    :optional(inner, :nulls) => width_of(inner)
+    :optional(inner, :flag) => 1 + width_of(inner)
     :embedded(members) => offset_of(members, members.size)
   }
 }
@@ -185,12 +190,12 @@ spec fn offset_of(members: [Member], count: Int) -> Int {
 spec fn holds(shape: Shape, slots: [Slot], value: Value) -> Bool {
   match shape {
     :leaf(_) => value is :scalar(scalar) and slots is [:cell(some(stored))] and stored == scalar
-    :optional(inner) if inner is :leaf(_) => if value is :absent {
-      slots is [:cell(none)]
+    :optional(inner, :nulls) => if value is :absent {
+      not fills_a_cell(slots) and (inner is not :leaf(_) or slots is [:cell(none)])
     } else {
-      holds(inner, slots, value)
+      fills_a_cell(slots) and holds(inner, slots, value)
     }
-    :optional(inner) => slots is [:cell(some(:bool(is_present))), ..]
+    :optional(inner, :flag) => slots is [:cell(some(:bool(is_present))), ..]
       and is_present == (value is not :absent)
       and (value is :absent or holds(inner, slots[1..], value))
     :embedded(members) => value is :embedded(fields)
@@ -201,6 +206,10 @@ spec fn holds(shape: Shape, slots: [Slot], value: Value) -> Bool {
       and rows.size == items.size
       and every i in 0..items.size { holds(item_shape, rows[i], items[i]) }
   }
+}
+
+spec fn fills_a_cell(slots: [Slot]) -> Bool {
+  any slot in slots { slot is :cell(some(_)) }
 }
 
 // Whether each of the first `count` fields is stored in its member's slots.

@@ -42,11 +42,9 @@ fn wanted_by(mapped: Mapping, inverse: Inverse) -> List<Index> {
 // Finds the column at the end of a path of members. `homes` begins with those of the shape's slots.
 fn follow(path: [Size], shape: Shape, table: Size, homes: [Home]) -> Index {
   match (shape, homes[0]) {
-    (:leaf(_) | :optional(:leaf(_)), :column(column) | :typed_reference(column, _, _)) => Index {
-      table,
-      column,
-    }
-    (:optional(inner), _) => follow(path, inner, table, homes[1..])  // Its flag comes first.
+    (:leaf(_), :column(column) | :typed_reference(column, _, _)) => Index { table, column }
+    (:optional(inner, :nulls), _) => follow(path, inner, table, homes)
+    (:optional(inner, :flag), _) => follow(path, inner, table, homes[1..])  // Its flag comes first.
     (:embedded(members), _) => {
       start = members[..path[0]].sum(member => flat.width(member.shape))
       follow(path[1..], members[path[0]].shape, table, homes[start..])

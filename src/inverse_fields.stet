@@ -95,7 +95,7 @@ fn Model.path_start(self, inverse: Inverse) -> Size {
 // Returns the leaf or the embedded value that's inside any lists, sets and optionals.
 fn innermost(shape: Shape) -> Shape {
   match shape {
-    :optional(inner) | :collection(_, inner) => innermost(inner)
+    :optional(inner, _) | :collection(_, inner) => innermost(inner)
     :leaf(_) | :embedded(_) => shape
   }
 }

@@ -272,8 +272,8 @@ fn Builder.add_shape(edit self, shape: Shape, spot: Spot) -> List<Home> {
 
   match shape {
     :leaf(leaf) => [@add_leaf(leaf, spot, is_optional: false)]
-    :optional(:leaf(leaf)) => [@add_leaf(leaf, spot, is_optional: true)]
-    :optional(inner) => {
+    :optional(:leaf(leaf), :nulls) => [@add_leaf(leaf, spot, is_optional: true)]
+    :optional(inner, _) => {
       flag_spot = Spot { ..spot, origin: "whether {spot.origin} is there" }
       flag = @add_cell("has_{spot.name_or("value")}", :bool, flag_spot, is_optional: false)
       [Home.column(flag)] + @add_shape(inner, Spot { ..spot, only_when: :is_true(flag) })

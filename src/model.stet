@@ -161,7 +161,10 @@ fn Scope.resolve(edit self, written: syntax.Type, field: Name) -> Shape {
   match written {
     :named(name) => @resolve_name(name)
     :decimal(precision) => :leaf(:primitive(:decimal(precision)))
-    :optional(inner) => :optional(@resolve(inner, field))
+    :optional(inner) => {
+      shape = @resolve(inner, field)
+      :optional(shape, if shape is :leaf(_) { :nulls } else { :flag })
+    }
     :collection(collection, item) => {
       shape = @resolve(item, field)
       if collection is :set and shape is not :leaf(_) {

@@ -83,7 +83,7 @@ fn read_value(model: Model, shape: Shape, node: json.Node) -> Value
     fails json.Error | values.Problem {
   match shape {
     :leaf(leaf) => :scalar(documents.read_scalar(node, model.stored_type(leaf)))
-    :optional(inner) => if node.has_value() { read_value(model, inner, node) } else { :absent }
+    :optional(inner, _) => if node.has_value() { read_value(model, inner, node) } else { :absent }
     :embedded(members) => {
       documents.check_names(node, members.map(member => member.name[..]))
       :embedded(members.map(member => read_value(model, member.shape, node.at(member.name))))
@@ -145,7 +145,7 @@ fn write_value(shape: Shape, value: Value) -> Text {
   match (shape, value) {
     (_, :absent) => "null"
     (_, :scalar(scalar)) => scalar.json()
-    (:optional(inner), _) => write_value(inner, value)
+    (:optional(inner, _), _) => write_value(inner, value)
     (:embedded(members), :embedded(fields)) => documents.object_line(
       List.filled_by(
         members.size,

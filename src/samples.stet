@@ -178,7 +178,7 @@ fn Samples.check_references(self, model: Model, shape: Shape, value: Value) {
         fail Problem { message: "{model.entities[found].name} {key.json()} is no {name}" }
       }
     }
-    (:optional(inner), _) => @check_references(model, inner, value)
+    (:optional(inner, _), _) => @check_references(model, inner, value)
     (:embedded(members), :embedded(fields)) => for at, member in members {
       @check_references(model, member.shape, fields[at])
     }

@@ -8,9 +8,14 @@ pub type Primitive = int | bool | text | date | decimal(Precision)
 // What fits in one cell of a row. An entity is named by its position in the model.
 pub type Leaf = primitive(Primitive) | reference(Size)
 
+// How a row shows that an optional value is absent.
+pub type Absence =
+  | flag   // by false in a cell of its own
+  | nulls  // by null in all of the value's cells
+
 pub type Shape =
   | leaf(Leaf)
-  | optional(Shape)
+  | optional(Shape, Absence)
   | embedded(List<Member>)
   | collection(Collection, Shape)
 
@@ -79,7 +84,7 @@ pub fn Scalar.sort_key(self) -> (Int, Str) {
 // Returns the leaf of a shape that's a leaf or an optional one.
 pub fn Shape.single_leaf(self) -> Leaf? {
   match self {
-    :leaf(leaf) | :optional(:leaf(leaf)) => leaf
+    :leaf(leaf) | :optional(:leaf(leaf), _) => leaf
     else => none
   }
 }
@@ -87,7 +92,7 @@ pub fn Shape.single_leaf(self) -> Leaf? {
 // Returns the leaf that a `unique` field mustn't repeat: its own, or its items'.
 pub fn Shape.unique_leaf(self) -> Leaf? {
   match self {
-    :collection(_, item) | :optional(:collection(_, item)) => item.single_leaf()
+    :collection(_, item) | :optional(:collection(_, item), _) => item.single_leaf()
     else => @single_leaf()
   }
 }

@@ -20,10 +20,6 @@ pub data Inverse {
 
 pub fn Inverse.path_text(self) -> Text { @path_names.join(".") }
 
-fn inverse_mistake(field: Name, reason: Str) -> syntax.Mistake {
-  field.mistake("{field.text}: {reason}")
-}
-
 fn new_inverse(
   field: syntax.Field,
   path_names: [Text],
@@ -32,19 +28,22 @@ fn new_inverse(
   scope: Scope,
 ) -> Inverse {
   if field.role is not :plain {
-    fail inverse_mistake(field.name, "an inverse can't be `{field.role.name}`")
+    fail field_mistake(field.name, "an inverse can't be `{field.role.name}`")
+  }
+
+  if field.is_without_flag {
+    fail field_mistake(field.name, "an inverse can't be `without flag`")
   }
 
   (cardinality, type_name) = match field.field_type {
     :collection(:set, :named(name)) => (Cardinality.many, name.text)
     :optional(:named(name)) => (Cardinality.at_most_one, name.text)
     :named(name) => (Cardinality.exactly_one, name.text)
-    else =>
-      fail inverse_mistake(field.name, "an inverse's type is set<T>, T? or T, for an entity T")
+    else => fail field_mistake(field.name, "an inverse's type is set<T>, T? or T, for an entity T")
   }
 
   source = scope.entities.get(type_name)
-    else fail inverse_mistake(field.name, "there's no entity `{type_name}`")
+    else fail field_mistake(field.name, "there's no entity `{type_name}`")
   Inverse { name: field.name, declared_by, place, source, cardinality, path_names }
 }
 
@@ -54,10 +53,10 @@ fn Model.resolve_path(self, inverse: Inverse) -> List<Size> {
   var path: List<Size> = [start], end = innermost(field.shape), passed = field.name
   for name in inverse.path_names[1..] {
     if end is :leaf(:reference(_)) {
-      fail inverse_mistake(inverse.name, "a path can't go on through the reference `{passed}`")
+      fail field_mistake(inverse.name, "a path can't go on through the reference `{passed}`")
     }
 
-    missing = inverse_mistake(inverse.name, "`{passed}` has no field `{name}`")
+    missing = field_mistake(inverse.name, "`{passed}` has no field `{name}`")
     :embedded(members) = end else fail missing
     at = members.find_where(member => member.name == name) else fail missing
     path.push(at)
@@ -67,14 +66,11 @@ fn Model.resolve_path(self, inverse: Inverse) -> List<Size> {
 
   if not (end is :leaf(:reference(target)) and @is_a(inverse.declared_by, target)) {
     owner = @entities[inverse.declared_by].name
-    fail inverse_mistake(
-      inverse.name,
-      "`{passed}` isn't a reference to {owner} or a supertype of it",
-    )
+    fail field_mistake(inverse.name, "`{passed}` isn't a reference to {owner} or a supertype of it")
   }
 
   if inverse.cardinality is not :many and not field.is_unique {
-    fail inverse_mistake(inverse.name, "`{passed}` isn't unique, so its inverse has to be a set")
+    fail field_mistake(inverse.name, "`{passed}` isn't unique, so its inverse has to be a set")
   }
 
   path
@@ -85,11 +81,11 @@ fn Model.path_start(self, inverse: Inverse) -> Size {
   source = @entities[inverse.source]
   name = inverse.path_names[0]
   if source.inverses.any(at => @inverses[at].name.text == name) {
-    fail inverse_mistake(inverse.name, "`{name}` is itself an inverse")
+    fail field_mistake(inverse.name, "`{name}` is itself an inverse")
   }
 
   source.fields.find_where(field => field.name == name)
-    else fail inverse_mistake(inverse.name, "{source.name} has no field `{name}`")
+    else fail field_mistake(inverse.name, "{source.name} has no field `{name}`")
 }
 
 // Returns the leaf or the embedded value that's inside any lists, sets and optionals.

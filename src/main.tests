@@ -419,3 +419,198 @@ test "an inverse that doesn't fit its path is refused where it's declared" with 
       == failed(1, "m:3:3: purchases: `buyer` isn't a reference to Party or a supertype of it")
   })
 }
+
+const shipping_model = `
+  value Money { amount: decimal(8, 2), currency: text, note: text? }
+  entity Order {
+    key id: int
+    shipping: Money? without flag
+    discount: Money?
+  }
+  `
+
+test "split leaves only nulls for an absent value that has no flag" with scenarios {
+  with_tool(() => {
+    write_file("m", shipping_model)
+    objects = `
+      [
+        {"$type": "Order", "id": 1, "shipping": {"amount": 4.5, "currency": "EUR", "note": "by air"}},
+        {"$type": "Order", "id": 2, "discount": {"amount": 1, "currency": "EUR"}},
+        {"$type": "Order", "id": 3, "shipping": {"amount": 0, "currency": ""}}
+      ]
+      `
+    stdout = `
+      BEGIN;
+      INSERT INTO "order" ("id", "shipping_amount", "shipping_currency", "shipping_note", "has_discount", "discount_amount", "discount_currency", "discount_note") VALUES
+        (1, 4.50, 'EUR', 'by air', FALSE, NULL, NULL, NULL),
+        (2, NULL, NULL, NULL, TRUE, 1.00, 'EUR', NULL),
+        (3, 0.00, '', NULL, FALSE, NULL, NULL, NULL);
+      COMMIT;
+
+      `
+    expect run_command("split m - --sql", input: objects) == CommandResult { stdout }
+  })
+}
+
+test "rebuild reads only nulls as an absent value, if it has no flag" with scenarios {
+  with_tool(() => {
+    write_file("m", shipping_model)
+    rows = `
+      {"order": [
+        {"id": 3, "shipping_amount": 0, "shipping_currency": "", "has_discount": false},
+        {"id": 1, "shipping_amount": null, "shipping_currency": null, "shipping_note": null, "has_discount": false},
+        {"id": 2, "has_discount": false}
+      ]}
+      `
+    stdout = `
+      [
+        {"$type": "Order", "id": 1, "shipping": null, "discount": null},
+        {"$type": "Order", "id": 2, "shipping": null, "discount": null},
+        {"$type": "Order", "id": 3, "shipping": {"amount": 0.00, "currency": "", "note": null}, "discount": null}
+      ]
+
+      `
+    expect run_command("rebuild m -", input: rows) == CommandResult { stdout }
+  })
+}
+
+test "rebuild refuses a half-filled value, and a flag that its field is without" with scenarios {
+  with_tool(() => {
+    write_file("m", shipping_model)
+    rows = `{"order": [{"id": 1, CELL, "has_discount": false}]}`
+    half = each(`"shipping_amount": 4.5`, `"shipping_note": "by air"`)
+    reason = `order: the row {"id": 1} has a null where shipping needs a value`
+    expect run_command("rebuild m -", input: rows.replace("CELL", half))
+      == failed(1, "standard input: {reason}")
+
+    unknown = "order[0].has_shipping: isn't allowed here. Did you mean has_discount?"
+    expect run_command("rebuild m -", input: rows.replace("CELL", `"has_shipping": false`))
+      == failed(1, "standard input: {unknown}")
+  })
+}
+
+test "what's inside a value without a flag keeps its own" with scenarios {
+  with_tool(() => {
+    model = `
+      value Window { from: date, note: text? }
+      value Delivery {
+        note: text?
+        carrier: Carrier
+        window: Window? without flag
+        stops: list<text>?
+      }
+      entity Carrier { key code: text, jobs: set<Order> inverse of delivery.carrier }
+      entity Order { key id: int, delivery: Delivery? without flag }
+      `
+    write_file("m", model)
+    objects = `
+      [
+        {"$type": "Carrier", "code": "X"},
+        {"$type": "Order", "id": 1},
+        {"$type": "Order", "id": 2, "delivery": {"carrier": "X"}},
+        {"$type": "Order", "id": 3, "delivery": {"carrier": "X", "window": {"from": "2027-02-01"}, "stops": ["b", "a"]}}
+      ]
+      `
+    stdout = `
+      {
+        "carrier": [
+          {"code": "X"}
+        ],
+        "order": [
+          {"id": 1, "delivery_note": null, "delivery_carrier_code": null, "delivery_window_from": null, "delivery_window_note": null, "has_delivery_stops": null},
+          {"id": 2, "delivery_note": null, "delivery_carrier_code": "X", "delivery_window_from": null, "delivery_window_note": null, "has_delivery_stops": false},
+          {"id": 3, "delivery_note": null, "delivery_carrier_code": "X", "delivery_window_from": "2027-02-01", "delivery_window_note": null, "has_delivery_stops": true}
+        ],
+        "order_delivery_stops": [
+          {"order_id": 3, "position": 0, "value": "b"},
+          {"order_id": 3, "position": 1, "value": "a"}
+        ]
+      }
+
+      `
+    expect run_command("split m -", input: objects) == CommandResult { stdout }
+  })
+}
+
+test "a value can be without a flag in a list, and in a subtype" with scenarios {
+  with_tool(() => {
+    model = `
+      value Cut { percent: int }
+      value Line { item: text, cut: Cut? without flag }
+      abstract entity Sale stored as single { key id: int, lines: list<Line> }
+      entity Shop extends Sale {}
+      entity Web extends Sale { coupon: Cut? without flag }
+      `
+    write_file("m", model)
+    objects = `
+      [
+        {"$type": "Shop", "id": 1, "lines": [{"item": "pen"}, {"item": "ink", "cut": {"percent": 0}}]},
+        {"$type": "Web", "id": 2, "lines": [], "coupon": {"percent": 10}},
+        {"$type": "Web", "id": 3, "lines": []}
+      ]
+      `
+    stdout = `
+      sale: Each Sale, whatever its subtype.
+        id  subtype  coupon_percent
+        1   "Shop"   null
+        2   "Web"    10
+        3   "Web"    null
+
+      sale_lines: Each item of Sale.lines.
+        sale_id  position  item   cut_percent
+        1        0         "pen"  null
+        1        1         "ink"  0
+
+      Rebuilt from those rows:
+        {"$type": "Shop", "id": 1, "lines": [{"item": "pen", "cut": null}, {"item": "ink", "cut": {"percent": 0}}]}
+        {"$type": "Web", "id": 2, "lines": [], "coupon": {"percent": 10}}
+        {"$type": "Web", "id": 3, "lines": [], "coupon": null}
+
+      3 objects became 5 rows in 2 tables, and came back the same.
+
+      `
+    expect run_command("check m -", input: objects) == CommandResult { stdout }
+  })
+}
+
+test "a list that's without a flag is refused where it's declared" with scenarios {
+  with_tool(() => {
+    model = `
+      value Money { amount: decimal(8, 2), currency: text, note: text? }
+      entity Order { key id: int, refunds: list<Money>? without flag }
+      `
+    write_file("m", model)
+    expect run_command("tables m")
+      == failed(1, "m:2:29: refunds: only an optional embedded value can be `without flag`")
+  })
+}
+
+test "a false isn't an absent value, and a field can be called without or flag" with scenarios {
+  with_tool(() => {
+    model = `
+      value Mark { done: bool }
+      entity Task {
+        key id: int
+        mark: Mark? without flag
+        spare: Mark?
+        without: int
+        flag: bool
+      }
+      `
+    write_file("m", model)
+    objects = `
+      [
+        {"$type": "Task", "id": 1, "mark": {"done": false}, "without": 7, "flag": true}
+      ]
+      `
+    stdout = `
+      {
+        "task": [
+          {"id": 1, "mark_done": false, "has_spare": false, "spare_done": null, "without": 7, "flag": true}
+        ]
+      }
+
+      `
+    expect run_command("split m -", input: objects) == CommandResult { stdout }
+  })
+}

@@ -157,6 +157,21 @@ fn Draft.add_column(edit self, name: Str, kind: Primitive, is_required: Bool, or
   @table.columns.size - 1
 }
 
+// The columns from `first` on are those of a value that's always there. This lets them all be null,
+// as they have to be in a row where `only_when` is false.
+fn Draft.make_optional(edit self, first: Size, only_when: Condition?) {
+  var columns = List<Size>(), needed = List<Size>()
+  for column in first..@table.columns.size {
+    columns.push(column)
+    if @table.columns[column].is_required { needed.push(column) }
+    @table.columns[column].is_required = false
+  }
+
+  witness = needed.first() else panic("a value without a flag fills a cell")
+  if columns.size > 1 { @table.checks.push(:null_or_whole(columns, needed)) }
+  if only_when is some(condition) { @table.checks.push(:filled_only_when(witness, condition)) }
+}
+
 fn Builder.add_entity_table(edit self, planned: EntityTable) {
   claim identical(@model, old @model) and grew(old @drafts, @drafts)
   claim @drafts.size == old @drafts.size + 1
@@ -273,7 +288,13 @@ fn Builder.add_shape(edit self, shape: Shape, spot: Spot) -> List<Home> {
   match shape {
     :leaf(leaf) => [@add_leaf(leaf, spot, is_optional: false)]
     :optional(:leaf(leaf), :nulls) => [@add_leaf(leaf, spot, is_optional: true)]
-    :optional(inner, _) => {
+    :optional(inner, :nulls) => {
+      first = @drafts[spot.table].table.columns.size
+      homes = @add_shape(inner, Spot { ..spot, only_when: none })
+      @drafts[spot.table].make_optional(first, spot.only_when)
+      homes
+    }
+    :optional(inner, :flag) => {
       flag_spot = Spot { ..spot, origin: "whether {spot.origin} is there" }
       flag = @add_cell("has_{spot.name_or("value")}", :bool, flag_spot, is_optional: false)
       [Home.column(flag)] + @add_shape(inner, Spot { ..spot, only_when: :is_true(flag) })

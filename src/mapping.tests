@@ -18,6 +18,25 @@ test "an embedded value's fields become columns, behind a flag if it's optional"
   expect definitions(source).contains(`CHECK ("to_zip" IS NULL OR "has_to" IS TRUE)`)
 }
 
+test "a value without a flag has its other columns, which are all null or else whole" {
+  source = `
+    value Place { note: text?, city: text, stops: list<int>? }
+    entity Trip stored as single { key id: int }
+    entity Tour extends Trip { to: Place? without flag, has_to: int }
+    `
+  expect outline(source) == [
+    "trip: id subtype to_note? to_city? has_to_stops? has_to?",
+    "trip_to_stops: trip_id position value",
+  ]
+  expect definitions(source).contains(
+    each(
+      `CHECK (("to_note" IS NULL AND "to_city" IS NULL AND "has_to_stops" IS NULL) OR `
+        + `("to_city" IS NOT NULL AND "has_to_stops" IS NOT NULL))`,
+      `CHECK ("to_city" IS NULL OR "subtype" IN ('Tour'))`,
+    )
+  )
+}
+
 test "lists and sets get tables, which nest" {
   source = `
     value Line { notes: list<list<text?>> }

@@ -95,6 +95,10 @@ pub fn compile(source: Str) -> Model {
   model
 }
 
+fn field_mistake(field: Name, reason: Str) -> syntax.Mistake {
+  field.mistake("{field.text}: {reason}")
+}
+
 table built_in(name: Str) -> Primitive? {
   "int"  => :int
   "bool" => :bool
@@ -157,6 +161,23 @@ type Scope {
   field_count: Size = 0,
 }
 
+fn Scope.shape_of(edit self, field: syntax.Field) -> Shape {
+  shape = @resolve(field.field_type, field.name)
+  if not field.is_without_flag { return shape }
+
+  :optional(:embedded(members), _) = shape
+    else fail field_mistake(field.name, "only an optional embedded value can be `without flag`")
+  value = Shape.embedded(members)
+  if not value.always_fills_a_cell() {
+    fail field_mistake(
+      field.name,
+      "it needs its flag, since an empty value would have only nulls, like an absent one",
+    )
+  }
+
+  :optional(value, :nulls)
+}
+
 fn Scope.resolve(edit self, written: syntax.Type, field: Name) -> Shape {
   match written {
     :named(name) => @resolve_name(name)
@@ -189,14 +210,14 @@ fn Scope.resolve_name(edit self, name: Name) -> Shape {
   var members = List<Member>()
   for field in value_type.fields {
     if field.inverse_of is not none {
-      fail inverse_mistake(field.name, "only an entity's field can be an inverse")
+      fail field_mistake(field.name, "only an entity's field can be an inverse")
     }
 
     if field.role is not :plain {
       fail field.name.mistake("only an entity's field can be `{field.role.name}`")
     }
 
-    members.push(Member { name: field.name.text, shape: @resolve(field.field_type, field.name) })
+    members.push(Member { name: field.name.text, shape: @shape_of(field) })
   }
 
   _ = @enclosing.swap_remove(name.text)
@@ -260,7 +281,7 @@ fn Model.add_entity(edit self, declared: syntax.Entity, edit scope: Scope) {
 }
 
 fn resolve_field(field: syntax.Field, entity: Size, edit scope: Scope) -> Field {
-  shape = scope.resolve(field.field_type, field.name)
+  shape = scope.shape_of(field)
   is_unique = field.role is :unique
   if is_unique and shape.unique_leaf() is none {
     fail field.name.mistake("only a plain value, an entity or a list or set of them can be unique")

@@ -176,3 +176,42 @@ test "an inverse doesn't share its name with another field" {
   expect mistake_in("{start}, {second} }") == "`x` is declared twice"
   expect mistake_in("{start} } entity B extends A \{ {second} }") == "`x` is already inherited"
 }
+
+test "only an optional embedded value can be without a flag" {
+  owner = each("entity A \{ key id: int,", "value Unused \{")
+  start = "value V \{ n: int } entity B \{ key id: int } {owner}"
+  expect mistake_in("{start} x: V? without flag }") == "none"
+
+  other = each("int", "text?", "B?", "V", "list<V>", "list<V>?", "list<V?>", "set<int>?")
+  expect mistake_in("{start} x: {other} without flag }")
+    == "x: only an optional embedded value can be `without flag`"
+}
+
+test "an inverse can't be without a flag" {
+  ending = each("without flag inverse of signers", "inverse of signers without flag")
+  expect inverse_mistake_in("x: Order? {ending}") == "x: an inverse can't be `without flag`"
+}
+
+// The mistake in a field that has no flag, and whose value has these fields.
+fn flagless_mistake_in(fields: Str) -> Text {
+  mistake_in(
+    `
+      value Full { n: int }
+      value Loose { n: int? }
+      value V { FIELDS }
+      entity A { key id: int, x: V? without flag }
+      `.replace("FIELDS", fields)
+  )
+}
+
+test "a value needs its flag if it can be there with only nulls" {
+  fields =
+    each("", "a: text?, b: A?", "a: list<Full>, b: set<int>", "a: Loose", "a: Full? without flag")
+  expect flagless_mistake_in(fields)
+    == "x: it needs its flag, since an empty value would have only nulls, like an absent one"
+}
+
+test "one cell that's always filled is enough to do without a flag, even if it's another flag" {
+  last = each("bool", "A", "Full", "Loose?", "list<int>?", "set<int>?")
+  expect flagless_mistake_in("a: text?, b: {last}") == "none"
+}

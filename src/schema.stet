@@ -11,6 +11,8 @@ pub type Condition = is_one_of(Size, List<Text>) | is_true(Size) | is_filled(Siz
 pub type Check =
   | filled_exactly_when(Size, Condition)
   | filled_only_when(Size, Condition)
+  // The columns of a value that has no flag are all null, or else those that it needs are filled.
+  | null_or_whole(columns: List<Size>, needed: List<Size>)
   | one_of(Size, List<Text>)
   | not_negative(Size)
 

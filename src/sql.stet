@@ -108,9 +108,15 @@ fn check_expression(table: Table, check: Check) -> Text {
       "({column_name(table, column)} IS NOT NULL) = ({expression(table, condition)})"
     :filled_only_when(column, condition) =>
       "{column_name(table, column)} IS NULL OR {expression(table, condition)}"
+    :null_or_whole(columns, needed) =>
+      "({all_are(table, columns, "NULL")}) OR ({all_are(table, needed, "NOT NULL")})"
     :one_of(column, choices) => expression(table, :is_one_of(column, choices))
     :not_negative(column) => "{column_name(table, column)} >= 0"
   }
+}
+
+fn all_are(table: Table, columns: [Size], state: Str) -> Text {
+  columns.map(column => "{column_name(table, column)} IS {state}").join(" AND ")
 }
 
 fn expression(table: Table, condition: Condition) -> Text {

@@ -25,7 +25,13 @@ pub type Type = named(Name) | decimal(Precision) | optional(Type) | collection(C
 pub type Role = plain | key | unique
 
 // `inverse_of` has the names in an inverse field's path.
-pub data Field { name: Name, role: Role, field_type: Type, inverse_of: List<Text>? }
+pub data Field {
+  name: Name,
+  role: Role,
+  field_type: Type,
+  inverse_of: List<Text>?,
+  is_without_flag: Bool,
+}
 
 pub data ValueType { name: Name, fields: List<Field> }
 
@@ -102,22 +108,32 @@ fn parse_field(edit input: scan.Scanner) -> Field {
     fail name.mistake("this field's type is nested too deeply")
   }
 
-  Field { name, role, field_type, inverse_of: parse_inverse_path(edit input) }
+  // An inverse can't say `without flag`. It's read on either side of the path, so that the refusal
+  // can name the field.
+  is_before_path = eat_keywords(edit input, "without", "flag")
+  inverse_of = parse_inverse_path(edit input)
+  is_without_flag = is_before_path or eat_keywords(edit input, "without", "flag")
+  Field { name, role, field_type, inverse_of, is_without_flag }
 }
 
 fn parse_inverse_path(edit input: scan.Scanner) -> List<Text>? {
-  // Without `of` after it, `inverse` is the next field's name.
-  var ahead = input
-  if not (ahead.eat_keyword("inverse", name_bytes) and ahead.eat_keyword("of", name_bytes)) {
-    return none
-  }
-
-  input = ahead
+  if not eat_keywords(edit input, "inverse", "of") { return none }
   var path = List<Text>()
   loop {
     path.push(parse_name(edit input, "a field's name").text)
     if not input.eat_token(".") { return path }
   }
+}
+
+// Consumes both words or neither, since the first by itself is the next field's name.
+fn eat_keywords(edit input: scan.Scanner, first: Str, second: Str) -> Bool {
+  var ahead = input
+  if not (ahead.eat_keyword(first, name_bytes) and ahead.eat_keyword(second, name_bytes)) {
+    return false
+  }
+
+  input = ahead
+  true
 }
 
 fn parse_type(edit input: scan.Scanner) -> Type {

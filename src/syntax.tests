@@ -58,3 +58,18 @@ test "a field can end in an inverse's path, and can still be called inverse or o
   expect mistake_in(`entity A { a: B inverse of }`) == "27: expected a field's name"
   expect mistake_in(`entity A { a: B inverse of b. }`) == "30: expected a field's name"
 }
+
+test "a field can end in `without flag`, and can still be called without or flag" {
+  fields = parse(`
+    entity A {
+      a: V? without flag
+      b: V? without: int flag: V? without // A comment.
+        flag
+      c: B inverse of without flag: without without flag without_flag: int
+    }
+    `).entities[0].fields
+  expect fields.map(field => field.name.text).join(" ") == "a b without flag c flag without_flag"
+  expect fields.map(field => field.is_without_flag)
+    == [true, false, false, true, false, true, false]
+  expect mistake_in(`entity A { a: V? without flags }`) == "25: expected `:`"
+}

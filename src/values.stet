@@ -96,3 +96,13 @@ pub fn Shape.unique_leaf(self) -> Leaf? {
     else => @single_leaf()
   }
 }
+
+// Returns whether every value of this shape has a cell that isn't null. A flag is such a cell, and
+// a list has no cell in its owner's row.
+pub fn Shape.always_fills_a_cell(self) -> Bool {
+  match self {
+    :leaf(_) | :optional(_, :flag) => true
+    :optional(_, :nulls) | :collection(_, _) => false
+    :embedded(members) => members.any(member => member.shape.always_fills_a_cell())
+  }
+}

@@ -478,8 +478,11 @@ test "rebuild refuses a half-filled value, and a flag that its field is without"
   with_tool(() => {
     write_file("m", shipping_model)
     rows = `{"order": [{"id": 1, CELL, "has_discount": false}]}`
-    half = each(`"shipping_amount": 4.5`, `"shipping_note": "by air"`)
-    reason = `order: the row {"id": 1} has a null where shipping needs a value`
+    (half, lack) = each(
+      (`"shipping_amount": 4.5`, "shipping_amount but no shipping_currency"),
+      (`"shipping_note": "by air"`, "shipping_note but no shipping_amount"),
+    )
+    reason = "order: the row \{\"id\": 1} has {lack}"
     expect run_command("rebuild m -", input: rows.replace("CELL", half))
       == failed(1, "standard input: {reason}")
 

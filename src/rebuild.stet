@@ -50,6 +50,7 @@ type Index { by_key: Map<Row, Size> = Map(), by_owner: Map<Row, List<Size>> = Ma
 fn index(table: Table, rows: [Row]) -> Index {
   var found = Index {}
   last = table.key_size - 1
+  check_values_are_whole(table, rows)
   for at, row in rows {
     for column, cell in row {
       if cell is none and table.columns[column].is_required {
@@ -67,6 +68,19 @@ fn index(table: Table, rows: [Row]) -> Index {
   }
 
   found
+}
+
+// Reading would refuse a half-filled value too, but in a list it would name the owner's table.
+fn check_values_are_whole(table: Table, rows: [Row]) {
+  for check in table.checks {
+    :null_or_whole(columns, needed) = check else continue
+    for row in rows {
+      filled = columns.first_where(column => row[column] is not none) else continue
+      missing = needed.first_where(column => row[column] is none) else continue
+      reason = "has {table.columns[filled].name} but no {table.columns[missing].name}"
+      fail row_problem(table, row, reason)
+    }
+  }
 }
 
 fn row_problem(table: Table, row: [Scalar?], reason: Str) -> Problem {

@@ -53,3 +53,43 @@ test "a value that's there needs its fields" {
     rows_json.read(mapped.tables, `{"a": [{"id": 1, "has_size": true}]}`),
   ) fails Problem { message: `a: the row {"id": 1} has a null where size needs a value` }
 }
+
+// Returns why a sale is refused whose one line has these cells, and whose cut has these codes.
+fn line_refusal(cells: Str, codes: Str = "") -> Text {
+  mapped = mapping.compile(`
+    value Limit { until: date }
+    value Cut { note: text?, percent: int, limit: Limit? without flag, codes: list<int> }
+    value Line { item: text, cut: Cut? without flag }
+    entity Sale { key id: int, lines: list<Line> }
+    `) catch _ {
+    panic("the model is valid")
+  }
+
+  rows = `
+    {"sale": [{"id": 1}],
+     "sale_lines": [{"sale_id": 1, "position": 0, "item": "pen", CELLS}],
+     "sale_lines_cut_codes": [CODES]}
+    `
+    .replace("CELLS", cells)
+    .replace("CODES", codes)
+  _ = from_rows(mapped, rows_json.read(mapped.tables, rows)) catch problem {
+    return problem.message
+  }
+
+  "accepted"
+}
+
+test "a half-filled value without a flag is refused by the name of its own table" {
+  column = each("cut_note", "cut_limit_until")
+  expect line_refusal("\"{column}\": \"2027-01-07\", \"cut_percent\": 0") == "accepted"
+  expect line_refusal("\"{column}\": \"2027-01-07\"")
+    == "sale_lines: the row \{\"sale_id\": 1, \"position\": 0} has {column} but no cut_percent"
+}
+
+test "a list's rows are refused under an absent value that has no flag" {
+  code = `{"sale_id": 1, "lines_position": 0, "position": 0, "value": 7}`
+  expect line_refusal(`"cut_percent": 5`, code) == "accepted"
+  expect line_refusal(`"cut_percent": null`, code)
+    == `sale_lines_cut_codes: the row {"sale_id": 1, "lines_position": 0, "position": 0} `
+      + "isn't part of any object"
+}

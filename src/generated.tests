@@ -121,7 +121,7 @@ type Kind = plain(Plain) | reference(Int) | embedded(Int) | optional(Kind) | lis
 
 type Role = plain | key | unique
 
-data Field { name: Text, kind: Kind, role: Role = :plain, owner: Int = 0 }
+data Field { name: Text, kind: Kind, role: Role = :plain, owner: Int = 0, has_flag: Bool = true }
 
 // `lineage` runs from the top of the family down to the entity itself. An entity with no keys has
 // no objects of its own, and is abstract.
@@ -142,6 +142,9 @@ fn Object.json(self) -> Text { "\{{@members.join(", ")}}" }
 
 type Maker {
   rng: random.Rng,
+  // Flags have their own numbers, so that leaving one out changes nothing else in the case.
+  flag_rng: random.Rng,
+  flagless_chance: F64,
   entities: List<Entity> = [],
   value_types: List<List<Field>> = [],
   objects: List<Object> = [],
@@ -154,9 +157,16 @@ type Maker {
 }
 
 // A case may have no place for the flaw, and is then valid. Without `has_inverses`, it's the same
-// case but for its inverse fields.
-pub fn make(seed: Int, flaw: Flaw? = none, has_inverses: Bool = true) -> Case {
-  var maker = Maker { rng: random.new(seed), flaw }, model = ""
+// case but for its inverse fields. `flagless_chance` is that of a field doing without its flag, if
+// it can.
+pub fn make(
+  seed: Int,
+  flaw: Flaw? = none,
+  has_inverses: Bool = true,
+  flagless_chance: F64 = 0.6,
+) -> Case {
+  var maker = Maker { rng: random.new(seed), flag_rng: random.new(~seed), flagless_chance, flaw }
+  var model = ""
   for id, name in maker.rng.sample(entity_names, 1 + maker.rng.below(7)) {
     is_subtype = id > 0 and maker.rng.chance(0.65)
     above: List<Int> = if is_subtype { maker.entities[maker.rng.below(id)].lineage } else { [] }
@@ -169,7 +179,7 @@ pub fn make(seed: Int, flaw: Flaw? = none, has_inverses: Bool = true) -> Case {
 
   for id in 0..maker.rng.below(4) {
     names = maker.rng.sample(field_names, maker.rng.below(4))
-    fields = names.map(name => Field { name, kind: maker.kind(2) })
+    fields = names.map(name => maker.plain_field(name, 2))
     model.add("value V{id} \{ {maker.write_fields(fields).join(", ")} }\n")
     maker.value_types.push(fields)
   }
@@ -254,7 +264,7 @@ fn Maker.keys_of(self, id: Int) -> List<Text> {
 }
 
 fn Maker.field(edit self, name: Str, owner: Int) -> Field {
-  if not @rng.chance(0.25) { return Field { name, kind: @kind(3) } }
+  if not @rng.chance(0.25) { return @plain_field(name, 3) }
   leaf = @leaf()
   base: Kind = match @rng.below(5) {
     0 => :set(leaf)
@@ -267,6 +277,29 @@ fn Maker.field(edit self, name: Str, owner: Int) -> Field {
   is_scarce = base == leaf and @choices(leaf).size < @keys_of(owner).size
   kind: Kind = if is_scarce or @rng.chance(0.4) { :optional(base) } else { base }
   Field { name, kind, role: :unique, owner }
+}
+
+// Left to `kind`, an optional value would seldom be in another value, or in a list of those.
+fn Maker.field_kind(edit self, depth: Int) -> Kind {
+  if @value_types.is_empty() or @rng.chance(0.6) { return @kind(depth) }
+  latest = Kind.embedded(@value_types.size - 1)
+  if @rng.chance(0.3) { :list(latest) } else { :optional(latest) }
+}
+
+fn Maker.plain_field(edit self, name: Str, depth: Int) -> Field {
+  kind = @field_kind(depth)
+  can_do_without = kind is :optional(:embedded(id)) and @required_columns(id) > 0
+  Field { name, kind, has_flag: not (can_do_without and @flag_rng.chance(@flagless_chance)) }
+}
+
+// How many of a value's columns are filled even when it's as empty as it can be.
+fn Maker.required_columns(self, id: Int) -> Int {
+  @value_types[id].sum(field => match field.kind {
+    :plain(_) | :reference(_) => 1
+    :embedded(inner) => @required_columns(inner)
+    :optional(:embedded(_) | :list(_) | :set(_)) if field.has_flag => 1
+    else => 0
+  })
 }
 
 fn Maker.plain(edit self) -> Plain {
@@ -292,7 +325,9 @@ fn Maker.kind(edit self, depth: Int) -> Kind {
 
 fn Maker.write_fields(self, fields: [Field]) -> List<Text> {
   fields.map(field => {
-    "{if field.role is :plain { "" } else { "{field.role} " }}{field.name}: {@write_kind(field.kind)}"
+    role = if field.role is :plain { "" } else { "{field.role} " }
+    ending = if field.has_flag { "" } else { " without flag" }
+    "{role}{field.name}: {@write_kind(field.kind)}{ending}"
   })
 }
 

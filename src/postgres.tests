@@ -15,7 +15,7 @@ import ./samples { Object }
 import ./schema { Database }
 import ./split
 import ./sql
-import ./values
+import ./values { Shape }
 
 with fake_net.Network = test_db.network(),
   Net = fake_net.FakeNet {},
@@ -108,6 +108,40 @@ test "the cases have every kind of inverse field" {
       + "two families"
 }
 
+// Notes where the shape has a value without a flag. `place` is what the shape is in.
+fn note_flagless(shape: Shape, place: Str, edit seen: Set<Text>) {
+  match shape {
+    :leaf(_) => {}
+    :optional(:embedded(members), :nulls) => {
+      seen.add("in {place}")
+      if not members[0].shape.always_fills_a_cell() { seen.add("first field may be null") }
+      if members.all(member => member.shape is not :leaf(_)) { seen.add("no required leaf") }
+      note_flagless(:embedded(members), "flagless value", edit seen)
+    }
+    :optional(inner, _) => note_flagless(inner, "flagged value", edit seen)
+    :embedded(members) => for member in members { note_flagless(member.shape, place, edit seen) }
+    :collection(_, item) => note_flagless(item, "list", edit seen)
+  }
+}
+
+test "the cases have values without a flag in every kind of place" {
+  var seen = Set<Text>()
+  for seed in 0..case_count {
+    model = mapping.compile(generated.make(seed).model).model
+    for id, entity in model.entities {
+      for field in entity.fields {
+        place = if model.entities[field.declared_by].parent is none { "top" } else { "subtype" }
+        note_flagless(field.shape, "{model.family_of(id).strategy} {place}", edit seen)
+      }
+    }
+  }
+
+  expect seen.keys().sorted().join(", ")
+    == "first field may be null, in concrete subtype, in concrete top, in flagged value, "
+      + "in flagless value, in joined subtype, in joined top, in list, in single subtype, "
+      + "in single top, no required leaf"
+}
+
 test "PostgreSQL creates the tables, accepts the rows and gives the objects back" {
   set_time_limit(120s)
   test_db.connect(connection => with db.Pool = db.new_pool(), db.Db = connection {
@@ -174,6 +208,60 @@ test "rebuild refuses the numbers and dates that only PostgreSQL has" {
     mapped = load(shop_model, shop_objects)
     run(change)
     expect stored_objects(mapped) fails values.Problem { .. }
+  })
+}
+
+const parcel_model = `
+  value Slot { note: text?, day: int }
+  value Box { depth: int }
+  value Delivery { note: text?, by: Van, slot: Slot? without flag, box: Box? }
+  entity Vehicle stored as single { key id: int }
+  entity Van extends Vehicle { job: Delivery? without flag }
+  `
+
+// What may be in each column of Van.job, under a letter for it.
+const job_cells: List<(Text, Text)> = [
+  ("n", `"job_note": ""`),
+  ("v", `"job_by_id": 1`),
+  ("t", `"job_by_id_subtype": "Van"`),
+  ("s", `"job_slot_note": ""`),
+  ("d", `"job_slot_day": 0`),
+  ("f", `"has_job_box": FLAG`),
+  ("b", `"job_box_depth": 0`),
+]
+
+test "of all the ways to fill a value that has no flag, only the whole ones are accepted" {
+  test_db.connect(connection => with db.Pool = db.new_pool(), db.Db = connection {
+    mapped = create(parcel_model)
+    var labels = List<Text>(), copies = List<Database>()
+    for (subtype, has_box) in [("Vehicle", false), ("Van", false), ("Van", true)] {
+      for mask in 0..(1 << job_cells.size) {
+        var letters = "", cells = ""
+        for at, (letter, cell) in job_cells {
+          if ((mask >> at) & 1) == 0 { continue }
+          letters.add(letter)
+          cells.add(", " + cell.replace("FLAG", "{has_box}"))
+        }
+
+        row = "\{\"id\": 2, \"subtype\": \"{subtype}\"{cells}}"
+        rows = `{"vehicle": [{"id": 1, "subtype": "Van"}, ROW]}`.replace("ROW", row)
+        labels.push("{subtype}({letters})")
+        copies.push(rows_json.read(mapped.tables, rows))
+      }
+    }
+
+    var by_database = List<Text>(), by_rebuild = List<Text>()
+    for at, word in verdicts(copies.map(rows => inserts(mapped, rows))) {
+      if word == "accepted" { by_database.push(labels[at]) }
+      _ = rebuild.from_rows(mapped, copies[at]) catch _ { continue }
+      by_rebuild.push(labels[at])
+    }
+
+    expect by_database == by_rebuild
+    expect by_rebuild.join(", ")
+      == "Vehicle(), "
+        + "Van(), Van(vtf), Van(nvtf), Van(vtdf), Van(nvtdf), Van(vtsdf), Van(nvtsdf), "
+        + "Van(), Van(vtfb), Van(nvtfb), Van(vtdfb), Van(nvtdfb), Van(vtsdfb), Van(nvtsdfb)"
   })
 }
 

@@ -1,6 +1,7 @@
 import json
 import random
 import ./generated
+import ./schema { Column }
 import ./values { Scalar }
 
 // The objects as `rebuild` prints them, in the order of their text.
@@ -30,6 +31,33 @@ test "inverse fields change no table or row, and are worked out if they're left 
   for objects in [case.objects_json(), plain.objects_json()] {
     trip = make(mapped, objects_json.read(mapped.model, objects))
     expect trip.rows == rows and lines_of(mapped, trip.rebuilt) == case.objects.sorted()
+  }
+}
+
+test "a field that's without its flag loses that column, and no other cell changes" (seed: Int) {
+  (case, flagged) =
+    (generated.make(seed, flagless_chance: 1.0), generated.make(seed, flagless_chance: 0.0))
+  (mapped, flagged_mapped) = (mapping.compile(case.model), mapping.compile(flagged.model))
+  trip = make(mapped, objects_json.read(mapped.model, case.objects_json()))
+  rows = make(flagged_mapped, objects_json.read(flagged_mapped.model, flagged.objects_json())).rows
+  expect lines_of(mapped, trip.rebuilt) == flagged.objects.sorted()
+  expect mapped.tables.map(table => table.name) == flagged_mapped.tables.map(table => table.name)
+
+  for at, table in flagged_mapped.tables {
+    columns = mapped.tables[at].columns
+    var kept = List<Int>()
+    for position, column in table.columns {
+      if columns.any(other => other.origin == column.origin) {
+        kept.push(position)
+      } else {
+        expect column.origin.starts_with("whether ")
+      }
+    }
+
+    // A name may lose its number, once the flag no longer has it.
+    expect columns.map(column => Column { ..column, name: "" })
+      == kept.map(position => Column { ..table.columns[position], name: "" })
+    expect trip.rows[at] == rows[at].map(row => kept.map(position => row[position]))
   }
 }
 

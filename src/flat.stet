@@ -42,10 +42,23 @@ pub proof fn absent_is_distinct(members: List<Member>, absence: Absence, fields:
   }
 }
 
+// A value without a flag is never stored half-filled: if one of its cells isn't null, then neither
+// is that of any required leaf among its members.
+pub proof fn is_null_or_whole(members: List<Member>, value: Value) {
+  claim if flatten(:optional(:embedded(members), :nulls), value) returns slots {
+    not fills_a_cell(slots) or every at, member in members {
+      member.shape is not :leaf(_) or slots.get(offset_of(members, at)) is some(:cell(some(_)))
+    }
+  }
+}
+
 // Panics if the value doesn't have this shape.
 pub fn flatten(shape: Shape, value: Value) -> List<Slot> {
   claim result.size == width_of(shape)
   claim holds(shape, result, value)
+
+  // So a shape that the model lets do without its flag is never mistaken for an absent one.
+  claim if shape.has_required_cell() { fills_a_cell(result) }
 
   match shape {
     :leaf(_) => {
@@ -66,6 +79,9 @@ pub fn flatten(shape: Shape, value: Value) -> List<Slot> {
       for at, member in members {
         // Each field so far is at its member's offset, which is where `unflatten` will look.
         invariant slots.size == offset_of(members, at) and holds_fields(members, at, slots, fields)
+        invariant every i in 0..at {
+          not members[i].shape.has_required_cell() or fills_a_cell(slots)
+        }
 
         slots.append(flatten(member.shape, fields[at]))
       }

@@ -100,9 +100,16 @@ pub fn Shape.unique_leaf(self) -> Leaf? {
 // Returns whether every value of this shape has a cell that isn't null. A flag is such a cell, and
 // a list has no cell in its owner's row.
 pub fn Shape.always_fills_a_cell(self) -> Bool {
+  claim result == @has_required_cell()
+
   match self {
     :leaf(_) | :optional(_, :flag) => true
     :optional(_, :nulls) | :collection(_, _) => false
     :embedded(members) => members.any(member => member.shape.always_fills_a_cell())
   }
+}
+
+pub spec fn Shape.has_required_cell(self) -> Bool {
+  self is :leaf(_) | :optional(_, :flag)
+    or (self is :embedded(members) and any member in members { member.shape.has_required_cell() })
 }

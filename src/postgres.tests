@@ -430,6 +430,27 @@ test "the widest table and the deepest list that are allowed can be created" {
   })
 }
 
+test "a value without a flag can be as wide as its table, and nest as deep as any" {
+  (depth, width) = each((1, 1599), (100, 1))
+  var model = "entity A \{ key id: int, v: V1? without flag }"
+  for level in 1..depth {
+    model.add("value V{level} \{ n: bool, v: V{level + 1}? without flag }")
+  }
+
+  fields = List.filled_by(width, at => "f{at}")
+  model.add("value V{depth} \{ {fields.map(name => "{name}: bool").join(" ")} }")
+  var value = "\{{fields.map(name => "\"{name}\": false").join(", ")}}"
+  for _ in 1..depth { value = "\{\"n\": false, \"v\": {value}}" }
+
+  objects: List<Text> = [
+    `{"$type": "A", "id": 1, "v": null}`,
+    `{"$type": "A", "id": 2, "v": VALUE}`.replace("VALUE", value),
+  ]
+  test_db.connect(connection => with db.Pool = db.new_pool(), db.Db = connection {
+    expect stored_objects(load(model, "[{objects.join(",")}]")) == objects
+  })
+}
+
 test "a key's name isn't cut down to the one that PostgreSQL gives a check" {
   model =
     "value V \{ x: int } entity {"A".repeat(57)} \{ key id: int, unique check_in: int, v: V? }"

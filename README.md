@@ -47,10 +47,29 @@ how it's stored:
 | `list<T>`, of any type | A table, with the owner's key and a `position`. For entities, that's a linking table. |
 | `set<T>`, of plain values or entities | The same with no position, and no item twice. |
 | `T?` | Columns that may be null. A value, a list or a set also gets a flag, such as `has_address`, which tells an absent one from an empty one. |
+| `T? without flag`, for a value T | The same columns with no flag. They're all null if it's absent. |
 
 So `Company` is many-to-one, and `set<Company>` or `list<Company>` is many-to-many. With `unique`
 before the field's name, they're one-to-one and one-to-many. examples/shop.sql shows what
 examples/shop.model becomes.
+
+### An optional value without its flag
+
+    value Money { amount: decimal(8, 2), currency: text }
+    entity Order { key id: int, shipping: Money? without flag }
+
+This has no `has_shipping` column, and `rebuild` refuses rows that have one. An order with no
+shipping has null in `shipping_amount` and `shipping_currency`. Objects are written and printed the
+same either way.
+
+- It can be said of an entity's field or a value's, if its type is an optional embedded value. On
+  any other, such as `text?`, `Money`, `list<Money>?` or `list<Money?>`, the model is refused.
+- It applies to that field alone. Optional values and lists inside it keep their own flags.
+- A half-filled value, such as an amount with no currency, is refused by a `CHECK` and by `rebuild`.
+- The value needs a column that's never null while it's there: a required plain field or reference,
+  or the flag of something inside it. Otherwise an empty one would look absent, so the model is
+  refused. `Address` above has no such column, and has to keep its flag. A required list or set
+  isn't enough, since it may be empty.
 
 ### Naming a relationship from both ends
 
@@ -111,12 +130,16 @@ The sizes of an entry and a row are counted after compression, so a longer text 
 - If `rebuild` accepts the rows that `split` made, in any order, it returns the very objects that
   were split. None is lost or added, each has the same subtype, values and list order, and an absent
   embedded value never trades places with an empty one (src/round_trip.stet). This uses the first
-  four checks below. That `rebuild` does accept those rows is only tested. So is reading and
+  five checks below. That `rebuild` does accept those rows is only tested. So is reading and
   writing JSON and SQL, since the proof begins and ends with objects and rows in memory.
 - `split` gives an object a row in each of its tables, with its key, its subtype and its cells. A
   list gets a row for each item, numbered from 0, and no others (src/storage.stet). Which tables a
   strategy gives an object, and the subtype that's stored beside a reference, are only tested. So is
   that no row is made twice, and that the cells of an absent value or of another subtype are null.
+- A value that has a column which is never null, as `without flag` asks for, is never stored as only
+  nulls. If a value without a flag has any cell filled, so are its own required plain fields and
+  references (src/flat.stet). Refusing `without flag` on a value with no such column is only tested,
+  and so are the constraints.
 - An inverse field holds exactly the objects of its types that refer to its owner along its path,
   each once (src/referrers.stet). If `rebuild` accepts `split`'s rows, it holds the same ones
   afterwards. Finding a type's subtypes, and the fields that a path's names stand for, is only
@@ -134,6 +157,7 @@ The sizes of an entry and a row are counted after compression, so a longer text 
 - Each stored field of each concrete entity is in one of its tables, no two entities have the same
   name, and a table that several types share has a subtype column.
 - A set's items are in ascending order when they're stored.
+- A value without a flag that's there is stored with a cell that isn't null.
 - `rebuild` only succeeds if its objects split into exactly the rows that it was given, and none of
   those is there twice. So it drops and mends nothing.
 - No two objects of a family have the same key.
@@ -149,6 +173,8 @@ The sizes of an entry and a row are counted after compression, so a longer text 
 - That those models' inverse fields hold what a slow search of the objects' JSON finds, that they
   change no table, constraint or row, and that just the right columns are indexed. A script takes
   a customer with 50,000 orders, and 50,000 with one each, through the built program.
+- That `without flag`, in those models, takes away only flags, and changes no other cell. With every
+  mix of nulls in one nested value, PostgreSQL and `rebuild` accept just the whole ones.
 - On a real PostgreSQL, with 100 of those models: that the SQL runs, that it accepts the rows, and
   that the objects come back from it. With a row or a cell damaged, the constraints refuse just what
   `rebuild` does, but for the mistakes that NOTES.md says they can't see. With 50 of them, deleting

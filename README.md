@@ -126,45 +126,49 @@ The sizes of an entry and a row are counted after compression, so a longer text 
 
 ## What's proved, and what isn't
 
-**Proved,** for every model. A proof says nothing about a run that panics.
+The proofs and the checks are about models, objects and rows in memory. Reading a model's text,
+reading and writing JSON, and writing SQL are only tested, and so are the columns' types and the
+tables' constraints. A proof says nothing about a run that panics.
+
+**Proved,** for every model.
 - If `rebuild` accepts the rows that `split` made, in any order, it returns the very objects that
   were split. None is lost or added, each has the same subtype, values and list order, and an absent
   embedded value never trades places with an empty one (src/round_trip.stet). This uses the first
-  five checks below. That `rebuild` does accept those rows is only tested. So is reading and
-  writing JSON and SQL, since the proof begins and ends with objects and rows in memory.
+  five checks below. That `rebuild` does accept those rows is only tested.
 - `split` gives an object a row in each of its tables, with its key, its subtype and its cells. A
-  list gets a row for each item, numbered from 0, and no others (src/storage.stet). Which tables a
-  strategy gives an object, and the subtype that's stored beside a reference, are only tested. So is
-  that no row is made twice, and that the cells of an absent value or of another subtype are null.
-- A value that has a column which is never null, as `without flag` asks for, is never stored as only
-  nulls. If a value without a flag has any cell filled, so are its own required plain fields and
-  references (src/flat.stet). Refusing `without flag` on a value with no such column is only tested,
-  and so are the constraints.
-- An inverse field holds exactly the objects of its types that refer to its owner along its path,
-  each once (src/referrers.stet). If `rebuild` accepts `split`'s rows, it holds the same ones
-  afterwards. Finding a type's subtypes, and the fields that a path's names stand for, is only
-  tested. So is how two keys compare when they're sorted.
-- The keys that a sample gives for an inverse field are accepted exactly if they're those, and no
-  object is accepted with nobody in an inverse of plain type `T` (src/samples.stet). Finding the
-  given fields in the JSON, and printing inverse fields, are only tested.
-- No two fields, or parts of one, share a column or a list's table, or take the column of a key, a
-  subtype or a position. A set's item is the end of its row's key, by design.
-- No two tables have the same name, nor do two columns of one table, and no name is so long that
-  PostgreSQL would cut it, or the name of a table's array type. The names of keys and indexes, and
-  avoiding PostgreSQL's own names, are only tested.
+  list gets a row for each item, numbered from 0 (src/storage.stet). These parts are only tested:
+  - which tables a strategy gives an object, and the subtype that's stored beside a reference
+  - that no row is made twice, and no list's row is made without an owner
+  - that the cells of an absent value, or of another subtype, are null
+- `split` never stores a value `without flag` as only nulls if it's there. Nor does it fill one of
+  that value's cells and leave a null in one of its own required plain fields or references
+  (src/flat.stet). Refusing a model where such a value could be all nulls is only tested.
+- An inverse field holds exactly the objects of its type, or a subtype, that refer to its owner
+  along its path, each once (src/referrers.stet). If `rebuild` accepts `split`'s rows, it holds the
+  same ones afterwards. Finding a type's subtypes and a path's fields is only tested, and so is the
+  order that the objects are listed in.
+- If a sample gives an inverse field, it's accepted exactly when it lists the objects that refer to
+  the sample. No object is accepted with nobody in an inverse of plain type `T` (src/samples.stet).
+- No two fields, or parts of one, share a column or a list's table. None takes the column of a key,
+  a subtype or a position, except that a set's item is part of its row's key.
+- No two tables have the same name, nor do two columns of one table, and PostgreSQL never has to cut
+  one of those names. The names of keys and indexes, and avoiding PostgreSQL's own names, are only
+  tested.
 
-**Checked on every run.** Each check is proved to establish its rule, and stops the run otherwise.
+**Checked on every run.** The run stops if one of these doesn't hold. Each check is proved to be
+enough for its rule.
 - Each stored field of each concrete entity is in one of its tables, no two entities have the same
   name, and a table that several types share has a subtype column.
 - A set's items are in ascending order when they're stored.
 - A value without a flag that's there is stored with a cell that isn't null.
-- `rebuild` only succeeds if its objects split into exactly the rows that it was given, and none of
-  those is there twice. So it drops and mends nothing.
+- `rebuild` only succeeds if its objects split into exactly the rows that it read, and none of those
+  is there twice. So it drops and mends none of them. It can't tell that rows are missing if the
+  rest are valid: a list whose table was left out comes back empty.
 - No two objects of a family have the same key.
-- `check` only succeeds if the rebuilt objects equal the samples.
-- The plan creates each table once, after any that it's created with a key to, and two tables that
-  refer to each other both have those keys added afterwards. What's checked is how the tables were
-  grouped. Listing each table's keys for the plan, and writing it as SQL, are only tested.
+- `check` only succeeds if the rebuilt objects equal the samples. It doesn't try the SQL.
+- The tables are put in an order that creates each once, after those that its CREATE TABLE refers
+  to. Two tables that refer to each other both get those keys afterwards. Finding which tables each
+  one refers to is only tested.
 
 **Tested**
 - The whole trip, on generated models. They have every strategy, keys of every type, name and
@@ -180,6 +184,7 @@ The sizes of an entry and a row are counted after compression, so a longer text 
   `rebuild` does, but for the mistakes that NOTES.md says they can't see. With 50 of them, deleting
   an object or a whole family deletes all of its rows, and is refused just if an object that's left
   refers to it. The damage and the deletions are tried without the inverse fields.
+  Deleting from two families together isn't tested, and can be wrongly refused (REVIEWS.md).
 - That generated objects with one planted mistake are refused for it: a value that doesn't fit, a
   missing or extra field, a reference to nothing or to the wrong type, a repeated key, unique
   value or set item, or an inverse field with an object too many or too few.

@@ -617,3 +617,56 @@ test "a false isn't an absent value, and a field can be called without or flag" 
     expect run_command("split m -", input: objects) == CommandResult { stdout }
   })
 }
+
+const list_model = `entity A { key id: int, l: list<int>, note: text? }`
+
+const till_model = `
+  abstract entity Payment stored as concrete { key id: int }
+  entity Cash extends Payment {}
+  entity Transfer extends Payment { refs: set<text> }
+  entity Till { key id: int }
+  `
+
+// All of that model's tables but the last two.
+const payment_tables = `
+  "payment_keys": [{"id": 1, "subtype": "Cash"}],
+  "cash": [{"id": 1, "subtype": "Cash"}],
+  "transfer": []
+  `
+
+fn left_out(table: Str) -> CommandResult {
+  failed(1, "standard input: {table}: this table is left out. An empty table is written []")
+}
+
+test "rebuild refuses rows that leave out a table" with scenarios {
+  with_tool(() => {
+    write_file("m", list_model)
+    expect run_command("rebuild m -", input: `{"a": [{"id": 1}]}`) == left_out("a_l")
+    expect run_command("rebuild m -", input: `{"a": [{"id": 1}], "a_ll": []}`)
+      == failed(1, "standard input: a_ll: isn't allowed here. Did you mean a_l?")
+
+    write_file("m", till_model)
+    expect run_command("rebuild m -", input: "\{{payment_tables}, \"transfer_refs\": []}")
+      == left_out("till")
+  })
+}
+
+test "a table that's [] or null is empty, and a column that's left out is null" with scenarios {
+  with_tool(() => {
+    write_file("m", list_model)
+    stdout = `
+      [
+        {"$type": "A", "id": 1, "l": [], "note": null},
+        {"$type": "A", "id": 2, "l": [], "note": "x"}
+      ]
+
+      `
+    rows = `{"a": [{"id": 2, "note": "x"}, {"id": 1}], "a_l": null}`
+    expect run_command("rebuild m -", input: rows) == CommandResult { stdout }
+
+    write_file("m", till_model)
+    payments = "\{{payment_tables}, \"transfer_refs\": null, \"till\": []}"
+    expect run_command("rebuild m -", input: payments)
+      == CommandResult { stdout: "[\n  \{\"$type\": \"Cash\", \"id\": 1}\n]\n" }
+  })
+}

@@ -22,6 +22,26 @@ test "any valid objects come back from their rows' JSON, whatever order the rows
   expect lines_of(mapped, rebuild.from_rows(mapped, reread)) == case.objects.sorted()
 }
 
+test "rows are read just if they give every table, even one that's empty" (seed: Int) {
+  case = generated.make(seed)
+  mapped = mapping.compile(case.model)
+  rows = split.into_rows(mapped, objects_json.read(mapped.model, case.objects_json()))
+  whole = json.parse(rows_json.write(mapped.tables, rows)).tree()
+  for at, table in mapped.tables {
+    var changed = copy whole, emptied = copy rows
+    emptied[at].clear()
+    for empty in [json.Tree.null, json.Tree.list([])] {
+      expect changed.put(table.name, empty)
+      expect rows_json.read(mapped.tables, changed.json()) == emptied
+    }
+
+    _ = changed.remove(table.name)
+    var refusal = "accepted"
+    _ = rows_json.read(mapped.tables, changed.json()) catch problem { refusal = problem.message }
+    expect refusal == "{table.name}: this table is left out. An empty table is written []"
+  }
+}
+
 test "inverse fields change no table or row, and are worked out if they're left out" (seed: Int) {
   (case, plain) = (generated.make(seed), generated.make(seed, has_inverses: false))
   (mapped, plain_mapped) = (mapping.compile(case.model), mapping.compile(plain.model))

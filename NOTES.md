@@ -22,6 +22,7 @@
 9. Neither the database nor `rebuild` accepts a half-filled value, with a flag or without: one that
    has something in one of its columns, and null in another that it needs.
 10. `without flag` only changes the answers for a model that says it.
+11. `rebuild` never takes a table that it wasn't given for an empty one.
 
 ## Other rules
 - A model is refused if a table would have over 1,600 columns, or if lists nest over 31 deep, since
@@ -58,6 +59,4 @@
   an absent value or an owner of the wrong subtype. Nor do they refuse a decimal that's NaN, a date
   outside the years 1 to 9999, or an object with nobody for an inverse field of plain type `T`.
   `rebuild` refuses all of those.
-- In `rebuild`'s rows, a table that's left out or null is empty, and a column that's left out is
-  null.
 - Only the first mistake is reported, and nothing else is printed.

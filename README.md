@@ -113,7 +113,8 @@ array. A stored optional field is absent if it's null or left out.
      {"$type": "Company", "id": 2, "email": "hi@example.com", "contact": 1, "partners": []}]
 
 Rows are a JSON object with an array for each table, in any order, as PostgreSQL's `json_agg` writes
-them. See examples/shop.rows.json.
+them. See examples/shop.rows.json. `rebuild` refuses rows that leave out one of the model's tables,
+so write an empty one as `[]` or `null`. A column that's left out is null.
 
 PostgreSQL has limits on bytes, and `check` doesn't see them. A sample that's over one is accepted,
 and its INSERT then fails:
@@ -163,7 +164,7 @@ enough for its rule.
 - A value without a flag that's there is stored with a cell that isn't null.
 - `rebuild` only succeeds if its objects split into exactly the rows that it read, and none of those
   is there twice. So it drops and mends none of them. It can't tell that rows are missing if the
-  rest are valid: a list whose table was left out comes back empty.
+  rest are valid: a list whose last row was left out comes back shorter.
 - No two objects of a family have the same key.
 - `check` only succeeds if the rebuilt objects equal the samples. It doesn't try the SQL.
 - The tables are put in an order that creates each once, after those that its CREATE TABLE refers
@@ -188,5 +189,5 @@ enough for its rule.
 - That generated objects with one planted mistake are refused for it: a value that doesn't fit, a
   missing or extra field, a reference to nothing or to the wrong type, a repeated key, unique
   value or set item, or an inverse field with an object too many or too few.
-- That invalid models and damaged rows are refused.
+- That invalid models and damaged rows are refused, and so are rows that leave out any one table.
 - That `check` shows every text exactly, in a report that one long text doesn't blow up.

@@ -83,7 +83,9 @@ test "rebuild prints objects that split into the same rows" with scenarios {
     expect objects.contains(`"name": "O'Neil & Co", "address": null, "contact": 1}`)
     expect objects.contains(`"price": 24.50, "tags": ["design", "sql"], "authors": [2, 1]}`)
     expect run_command("split shop.model -", input: objects).stdout == shop_rows
-    expect run_command("rebuild shop.model -", input: `{}`) == CommandResult { stdout: "[]\n" }
+    no_rows = run_command("split shop.model -", input: "[]").stdout
+    expect run_command("rebuild shop.model -", input: no_rows) == CommandResult { stdout: "[]\n" }
+    expect run_command("rebuild shop.model -", input: `{}`) == left_out("party")
     expect run_command("rebuild shop.model -", input: `{"carts": []}`)
       == failed(1, "standard input: carts: isn't allowed here")
   })

@@ -2,14 +2,18 @@
 import json
 import ./documents
 import ./schema { Database, Row, Table }
-import ./values { Primitive, Scalar }
+import ./values { Primitive, Problem, Scalar }
 
-// A table that's left out or null has no rows, and a column that's left out is null.
+// Every table has to be given. One that's null has no rows, and a column that's left out is null.
 pub fn read(tables: [Table], source: [u8]) -> Database {
   documents.parse(source, root => {
     documents.check_names(root, tables.map(table => table.name[..]))
-    tables.map(table => read_table(table, root.at(table.name)))
+    tables.map(table => read_table(table, root.get(table.name) else fail left_out(table)))
   })
+}
+
+fn left_out(table: Table) -> Problem {
+  Problem { message: "{table.name}: this table is left out. An empty table is written []" }
 }
 
 fn read_table(table: Table, node: json.Node) -> List<Row> {

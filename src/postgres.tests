@@ -12,7 +12,7 @@ import ./objects_json
 import ./rebuild
 import ./rows_json
 import ./samples { Object }
-import ./schema { Database }
+import ./schema { Database, Row }
 import ./split
 import ./sql
 import ./values { Shape }
@@ -407,6 +407,42 @@ test "objects whose lists refer to each other can be deleted together" {
     )
     expect verdict(`DELETE FROM a WHERE id = 1`) == "foreign key"
     expect verdict(`DELETE FROM a`) == "accepted"
+  })
+}
+
+// Expects that deleting from these two tables, in either order, empties the database, and that
+// deleting from just one is refused.
+fn expect_deleted_together(mapped: Mapping, first: Str, second: Str) {
+  is_empty = size_assertion(mapped, List.filled(mapped.tables.size, List<Row>()))
+  expect verdicts([
+    "DELETE FROM {first}; DELETE FROM {second}; {is_empty}",
+    "DELETE FROM {second}; DELETE FROM {first}; {is_empty}",
+    "DELETE FROM {first};",
+    "DELETE FROM {second};",
+  ]) == ["accepted", "accepted", "foreign key", "foreign key"]
+}
+
+test "a team and its members can be deleted together" {
+  test_db.connect(connection => with db.Pool = db.new_pool(), db.Db = connection {
+    mapped = load(
+      `entity Team { key id: int, members: list<Player> } entity Player { key id: int, team: Team }`,
+      `[{"$type": "Team", "id": 1, "members": [1]}, {"$type": "Player", "id": 1, "team": 1}]`,
+    )
+    expect_deleted_together(mapped, "team", "player")
+  })
+}
+
+test "a company and its account can be deleted together, however it's stored" {
+  (strategy, top) = each(("single", "party"), ("joined", "party"), ("concrete", "party_keys"))
+  model = `
+    entity Party stored as STRATEGY { key id: int }
+    entity Company extends Party { account: Account }
+    entity Account { key id: int, owner: Party }
+    `
+  objects =
+    `[{"$type": "Company", "id": 1, "account": 1}, {"$type": "Account", "id": 1, "owner": 1}]`
+  test_db.connect(connection => with db.Pool = db.new_pool(), db.Db = connection {
+    expect_deleted_together(load(model.replace("STRATEGY", strategy), objects), top, "account")
   })
 }
 

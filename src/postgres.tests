@@ -1,6 +1,7 @@
 // Runs the SQL on a real PostgreSQL, and rebuilds the objects from what it then holds.
 import fake_net
 import json
+import random
 import sql as statements
 import server/db
 import server/test_db
@@ -8,6 +9,7 @@ import ./damage
 import ./generated
 import ./indexes
 import ./mapping { Home, Mapping }
+import ./model { Model }
 import ./objects_json
 import ./rebuild
 import ./rows_json
@@ -373,6 +375,24 @@ fn size_assertion(mapped: Mapping, rows: Database) -> Text {
   "ASSERT {sizes.join(" AND ")};"
 }
 
+// Expects statements that delete a group to leave the other objects' rows and no more, or else to
+// be refused because one of those refers to the group.
+fn expect_deletions(mapped: Mapping, objects: [Object], seed: Int, tries: [(List<Object>, Text)]) {
+  var changes = List<Text>(), expected = List<Text>()
+  for (group, change) in tries {
+    rest = samples.of(mapped.model, objects.filter(object => not group.has(object))) catch _ {
+      changes.push(change)
+      expected.push("foreign key")
+      continue
+    }
+
+    changes.push(change + size_assertion(mapped, split.into_rows(mapped, rest)))
+    expected.push("accepted")
+  }
+
+  expect (seed, verdicts(changes)) == (seed, expected)
+}
+
 test "deleting objects deletes all of their rows, unless one that's left refers to them" {
   set_time_limit(120s)
   test_db.connect(connection => with db.Pool = db.new_pool(), db.Db = connection {
@@ -380,22 +400,83 @@ test "deleting objects deletes all of their rows, unless one that's left refers 
       case = generated.make(seed, has_inverses: false)  // No constraint covers those.
       mapped = load(case.model, case.objects_json())
       objects = objects_json.read(mapped.model, case.objects_json()).objects
-      var changes = List<Text>(), expected = List<Text>()
-      for group in groups_to_delete(mapped, objects) {
-        rest = samples.of(mapped.model, objects.filter(object => not group.has(object))) catch _ {
-          changes.push(deletion(mapped, group))
-          expected.push("foreign key")
-          continue
+      tries = groups_to_delete(mapped, objects).map(group => (group, deletion(mapped, group)))
+      expect_deletions(mapped, objects, seed, tries)
+    }
+  })
+}
+
+fn referred_entities(shape: Shape) -> List<Size> {
+  match shape {
+    :leaf(:primitive(_)) => []
+    :leaf(:reference(entity)) => [entity]
+    :optional(inner, _) | :collection(_, inner) => referred_entities(inner)
+    :embedded(members) => members.flat_map(member => referred_entities(member.shape))
+  }
+}
+
+// Returns the family, and those that refer to it, directly or through others.
+fn families_leading_to(model: Model, family: Int) -> Set<Int> {
+  var found = Set.of([family])
+  for _ in model.families {
+    for entity in model.entities {
+      targets = entity.fields.flat_map(field => referred_entities(field.shape))
+      if targets.any(target => found.has(model.entities[target].family)) {
+        found.add(entity.family)
+      }
+    }
+  }
+
+  found
+}
+
+// Deletes a family at a time, each after those that refer to it. Those on a circle have the same
+// families leading to them, and so are left in the order that they're given in.
+fn deletion_by_family(mapped: Mapping, group: [Object], families: [Int]) -> Text {
+  var change = ""
+  for family in families.sorted_by(family => families_leading_to(mapped.model, family).size) {
+    members = group.filter(object => mapped.model.entities[object.entity].family == family)
+    if not members.is_empty() { change.add(deletion(mapped, members)) }
+  }
+
+  change
+}
+
+// How many families are on the largest circle.
+fn circle_size(model: Model) -> Int {
+  leading = List.filled_by(model.families.size, family => families_leading_to(model, family))
+  leading.map(own => leading.count(other => other == own)).max() else 0
+}
+
+test "objects that nothing else refers to can be deleted together, a circle's in any order" {
+  set_time_limit(120s)
+  test_db.connect(connection => with db.Pool = db.new_pool(), db.Db = connection {
+    var circle_sizes = Set<Int>()
+    for seed in 0..case_count {
+      case = generated.make(seed, has_inverses: false)  // No constraint covers those.
+      model = mapping.compile(case.model).model
+      if model.families.size == 1 { continue }
+      circle_sizes.add(circle_size(model))
+
+      mapped = load(case.model, case.objects_json())
+      objects = objects_json.read(model, case.objects_json()).objects
+      var rng = random.new(seed), tries = List<(List<Object>, Text)>()
+      for family in 0..model.families.size {
+        var families = families_leading_to(model, family).keys()
+        group = objects.filter(object => families.has(model.entities[object.entity].family))
+        rng.shuffle(edit families)
+        for order in [families, families.reversed()] {
+          tries.push((group, deletion_by_family(mapped, group, order)))
         }
 
-        changes.push(
-          deletion(mapped, group) + size_assertion(mapped, split.into_rows(mapped, rest))
-        )
-        expected.push("accepted")
+        all_but_one = rng.sample(group, group.size - 1)
+        tries.push((all_but_one, deletion_by_family(mapped, all_but_one, families)))
       }
 
-      expect (seed, verdicts(changes)) == (seed, expected)
+      expect_deletions(mapped, objects, seed, tries)
     }
+
+    expect circle_sizes.has_all(Set.of([1, 2, 3]))
   })
 }
 

@@ -23,6 +23,7 @@
    has something in one of its columns, and null in another that it needs.
 10. `without flag` only changes the answers for a model that says it.
 11. `rebuild` never takes a table that it wasn't given for an empty one.
+12. Objects that nothing else refers to can be deleted together.
 
 ## Other rules
 - A model is refused if a table would have over 1,600 columns, or if lists nest over 31 deep, since
@@ -54,7 +55,8 @@
 - In a `concrete` family, a `unique` field that several types share is stored in the table of keys.
 - Deleting a row deletes its subtype's rows and its lists. An object that another refers to can't
   be deleted, unless that one is deleted too.
-- Keys on a cycle, and references within one family, are checked when the transaction commits.
+- Keys on a cycle of tables, and references within one family or one circle of families, are checked
+  when the transaction commits. Any other is checked at the end of each statement.
 - The constraints can't see a gap in a list's positions, a missing subtype row, or list rows under
   an absent value or an owner of the wrong subtype. Nor do they refuse a decimal that's NaN, a date
   outside the years 1 to 9999, or an object with nobody for an inverse field of plain type `T`.

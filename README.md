@@ -184,8 +184,9 @@ enough for its rule.
   that the objects come back from it. With a row or a cell damaged, the constraints refuse just what
   `rebuild` does, but for the mistakes that NOTES.md says they can't see. With 50 of them, deleting
   an object or a whole family deletes all of its rows, and is refused just if an object that's left
-  refers to it. The damage and the deletions are tried without the inverse fields.
-  Deleting from two families together isn't tested, and can be wrongly refused (REVIEWS.md).
+  refers to it. So does deleting from several families together, in all the models that have
+  several, with those on a circle in a random order and its reverse. The damage and the deletions
+  are tried without the inverse fields.
 - That generated objects with one planted mistake are refused for it: a value that doesn't fit, a
   missing or extra field, a reference to nothing or to the wrong type, a repeated key, unique
   value or set item, or an inverse field with an object too many or too few.

@@ -6,6 +6,7 @@ import ./values { Primitive, Scalar }
 
 pub fn definitions(tables: [Table], indexes: [Index] = []) -> Text {
   plan = schema.creation_plan(tables)
+  circles = schema.circles(tables)
 
   // A key's index shares its name with the tables. If PostgreSQL chose it, it could take the name
   // of a table that's still to come.
@@ -17,7 +18,7 @@ pub fn definitions(tables: [Table], indexes: [Index] = []) -> Text {
     var constraints = own_constraints(table, edit taken)
     for key in table.foreign_keys {
       timing = plan.timing(at, key.target)
-      clause = foreign_key(table, key, tables[key.target], is_deferred(tables, at, key, timing))
+      clause = foreign_key(table, key, tables[key.target], is_deferred(circles, at, key, timing))
       match timing {
         :with_table | :to_itself => constraints.push(clause)
         :afterwards => late_keys.push("ALTER TABLE {quoted(table.name)} ADD {clause};\n")
@@ -129,12 +130,12 @@ fn expression(table: Table, condition: Condition) -> Text {
 }
 
 // Returns whether a table's key has to wait for the end of the transaction to be checked.
-fn is_deferred(tables: [Table], table: Int, key: ForeignKey, timing: Timing) -> Bool {
+fn is_deferred(circles: [u32], table: Int, key: ForeignKey, timing: Timing) -> Bool {
   // Rows on a cycle can't be inserted in any order that suits every key.
   if timing is not :with_table { return true }
 
-  // A deletion may reach a row's target before the row, if both are parts of one family.
-  not key.is_owner and schema.top_of(tables, table) == schema.top_of(tables, key.target)
+  // In one family, or in a circle of them, a deletion may reach a row's target before the row.
+  not key.is_owner and circles[table] == circles[key.target]
 }
 
 fn foreign_key(table: Table, key: ForeignKey, target: Table, defers: Bool) -> Text {

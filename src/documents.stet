@@ -10,7 +10,7 @@ pub fn parse<T: Owned>(source: [u8], read: fn(json.Node) -> T fails json.Error |
     fail Problem { message: "a string has half of a surrogate pair, which isn't a character" }
   }
 
-  // The parser wouldn't say where a name is repeated, so that's left to `check_names`.
+  // The parser wouldn't say where a name is repeated, so that's left to `members`.
   options = json.Options { max_depth: 10_000, allow_duplicates: true }
   read(json.parse_with(source, options).root()) catch json.Error(e) {
     line = e.offset.map(offset => 1 + source[..offset].count(byte => byte == '\n'))
@@ -26,14 +26,31 @@ fn problem_at(path: Str, reason: Str) -> Problem {
   Problem { message: if path.is_empty() { reason } else { "{path}: {reason}" } }
 }
 
-// Fails unless the node is an object with only these names, and none of them twice.
-pub fn check_names(node: json.Node, names: [Str]) {
-  node.deny_unknown_names(names)
-  var seen = Set<Str>()
+// The names that an object's members may have, each with its position.
+pub type MemberNames { positions: Map<Str, Size> }
+
+pub fn MemberNames.new(names: [Str]) -> MemberNames {
+  var positions = Map<Str, Size>()
+  for at, name in names { positions[name] = at }
+
+  MemberNames { positions }
+}
+
+// Returns the member for each name, or none if it's left out. Fails unless the node is an object
+// with only these names, and none of them twice. Use this and not `json.Node.at`, which searches
+// the whole object for each name.
+pub fn members(node: json.Node, names: MemberNames) -> List<json.Node?> {
+  var found: List<json.Node?> = List.filled(names.positions.size, none)
   for member in node.entries() {
-    if seen.has(member.name) { fail problem(member.value, "is given twice") }
-    seen.add(member.name)
+    if names.positions.get(member.name) is some(at) and found[at] is none {
+      found[at] = member.value
+    } else {
+      node.deny_unknown_names(names.positions.keys())  // It's slow, but suggests a similar name.
+      fail problem(member.value, "is given twice")
+    }
   }
+
+  found
 }
 
 // Only accepts what a column of this type stores exactly.

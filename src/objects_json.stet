@@ -1,6 +1,6 @@
 // Reads and writes sample objects, as a JSON array in which each object names its "$type".
 import json
-import ./documents { problem }
+import ./documents { MemberNames, problem }
 import ./model { Cardinality, Inverse, Model }
 import ./samples { GivenInverse, Object, Samples }
 import ./values { Leaf, Primitive, Scalar, Shape, Value }
@@ -14,11 +14,8 @@ pub fn read(model: Model, source: [u8]) -> Samples {
   }
 
   var given = List<GivenInverse>()
-  objects = documents.parse(source, root => root.items().map(node => {
-    object = read_object(model, node)
-    given.append(read_inverses(model, object, node))
-    object
-  }))
+  objects =
+    documents.parse(source, root => root.items().map(node => read_object(model, node, edit given)))
 
   all = samples.of(model, objects)
   for field in given { all.check_given(model, field) }
@@ -26,7 +23,8 @@ pub fn read(model: Model, source: [u8]) -> Samples {
   all
 }
 
-fn read_object(model: Model, node: json.Node) -> Object {
+// Adds the inverse fields that the object gives to `given`.
+fn read_object(model: Model, node: json.Node, edit given: List<GivenInverse>) -> Object {
   type_node = node.at(type_member)
   name = type_node.text()
   entity = model.entities.find_where(entity => entity.name == name)
@@ -35,19 +33,35 @@ fn read_object(model: Model, node: json.Node) -> Object {
 
   fields = model.entities[entity].fields
   inverse_names = model.entities[entity].inverses.map(at => model.inverses[at].name.text[..])
-  documents.check_names(node, fields.map(field => field.name[..]) + inverse_names + [type_member])
-  Object {
+  names = MemberNames(fields.map(field => field.name[..]) + inverse_names + [type_member])
+  members = documents.members(node, names)
+  object = Object {
     entity,
-    fields: fields.map(field => read_value(model, field.shape, node.at(field.name))),
+    fields: List.filled_by(
+      fields.size,
+      at => read_field(model, fields[at].shape, members[at], node, fields[at].name),
+    ),
   }
+
+  given.append(read_inverses(model, object, members[fields.size..]))
+  object
+}
+
+// `member` is what `owner` has under this name.
+fn read_field(model: Model, shape: Shape, member: json.Node?, owner: json.Node, name: Str) -> Value
+    fails json.Error | values.Problem {
+  if member is none and shape is :optional(_, _) { return :absent }
+
+  // Reading a required one that's left out fails, and says where it's needed.
+  read_value(model, shape, member else owner.at(name))
 }
 
 // An inverse field that's left out says nothing, but a null one says that there's nobody.
-fn read_inverses(model: Model, object: Object, node: json.Node) -> List<GivenInverse> {
+fn read_inverses(model: Model, object: Object, members: [json.Node?]) -> List<GivenInverse> {
   var given = List<GivenInverse>()
-  for at in model.entities[object.entity].inverses {
+  for position, at in model.entities[object.entity].inverses {
     inverse = model.inverses[at]
-    member = node.get(inverse.name.text) else continue
+    member = members[position] else continue
     keys = read_inverse_keys(model, object, inverse, member)
     given.push(GivenInverse {
       inverse: at,
@@ -85,8 +99,13 @@ fn read_value(model: Model, shape: Shape, node: json.Node) -> Value
     :leaf(leaf) => :scalar(documents.read_scalar(node, model.stored_type(leaf)))
     :optional(inner, _) => if node.has_value() { read_value(model, inner, node) } else { :absent }
     :embedded(members) => {
-      documents.check_names(node, members.map(member => member.name[..]))
-      :embedded(members.map(member => read_value(model, member.shape, node.at(member.name))))
+      given = documents.members(node, MemberNames(members.map(member => member.name[..])))
+      :embedded(
+        List.filled_by(
+          members.size,
+          at => read_field(model, members[at].shape, given[at], node, members[at].name),
+        )
+      )
     }
     :collection(:list, item) => :items(node.items().map(each => read_value(model, item, each)))
     :collection(:set, item) => {

@@ -1,14 +1,17 @@
 // Reads and writes rows, as a JSON object, which has an array of rows for each table.
 import json
-import ./documents
+import ./documents { MemberNames }
 import ./schema { Database, Row, Table }
 import ./values { Primitive, Problem, Scalar }
 
 // Every table has to be given. One that's null has no rows, and a column that's left out is null.
 pub fn read(tables: [Table], source: [u8]) -> Database {
   documents.parse(source, root => {
-    documents.check_names(root, tables.map(table => table.name[..]))
-    tables.map(table => read_table(table, root.get(table.name) else fail left_out(table)))
+    given = documents.members(root, MemberNames(tables.map(table => table.name[..])))
+    List.filled_by(
+      tables.size,
+      at => read_table(tables[at], given[at] else fail left_out(tables[at])),
+    )
   })
 }
 
@@ -18,14 +21,15 @@ fn left_out(table: Table) -> Problem {
 
 fn read_table(table: Table, node: json.Node) -> List<Row> {
   if not node.has_value() { return [] }
-  names = table.columns.map(column => column.name[..])
+  names = MemberNames(table.columns.map(column => column.name[..]))
   node.items().map(row => {
-    documents.check_names(row, names)
-    table.columns.map(column => read_cell(row.at(column.name), column.kind))
+    cells = documents.members(row, names)
+    List.filled_by(cells.size, at => read_cell(cells[at], table.columns[at].kind))
   })
 }
 
-fn read_cell(node: json.Node, kind: Primitive) -> Scalar? {
+fn read_cell(cell: json.Node?, kind: Primitive) -> Scalar? {
+  node = try cell
   if node.has_value() { documents.read_scalar(node, kind) } else { none }
 }
 

@@ -175,6 +175,8 @@ enough for its rule.
 - The whole trip, on generated models. They have every strategy, keys of every type, name and
   position, decimals of 1 to 18 digits, every kind of `unique` field, lists of up to 300 items, and
   names that collide. A script takes 50,000 objects, and a list as long, through the built program.
+- That rows and objects of about 1,600 columns take no more than three times as long as narrow ones
+  with as many cells, in `split`, `rebuild` and `check` (test/wide.sh).
 - That those models' inverse fields hold what a slow search of the objects' JSON finds, that they
   change no table, constraint or row, and that just the right columns are indexed. A script takes
   a customer with 50,000 orders, and 50,000 with one each, through the built program.

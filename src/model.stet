@@ -21,8 +21,14 @@ pub data Entity {
   fields: List<Field>,
   // The inverse fields, in the same order, by their positions in the model's list.
   inverses: List<Size>,
-  // This entity and those below it, without the abstract ones. It's never empty.
+  // This entity and those below it, without the abstract ones. It's ascending, and never empty.
   concrete_types: List<Size> = [],
+}
+
+// Returns whether this is one of the entity's concrete types, however far below it.
+pub fn Entity.includes(self, concrete_type: Size) -> Bool {
+  at = @concrete_types.partition_point(other => other < concrete_type)
+  @concrete_types.get(at) == concrete_type
 }
 
 // An entity with no parent, and all of its subtypes. No two of a family's objects share a key.

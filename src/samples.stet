@@ -174,7 +174,7 @@ fn Samples.check_references(self, model: Model, shape: Shape, value: Value) {
       name = model.entities[wanted].name
       found = @type_of(model.entities[wanted].family, key)
         else fail Problem { message: "there's no {name} {key.json()}" }
-      if not model.is_a(found, wanted) {
+      if not model.entities[wanted].includes(found) {
         fail Problem { message: "{model.entities[found].name} {key.json()} is no {name}" }
       }
     }

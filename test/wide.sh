@@ -42,9 +42,8 @@ generate() {
         members = each(", \"g#\": []", width)
       } else if (kind == "ancestors") {
         declare("entity A" width " stored as single { key id: int }")
-        for (t = 0; t < width; t++) {
-          declare(sprintf("entity A%d extends A%d { f%04d: A%d }", t, t + 1, t, width))
-        }
+        for (t = 1; t < width; t++) declare("entity A" t " extends A" (t + 1) " {}")
+        declare("entity A0 extends A1 { " each("f#: A" width " ", width) "}")
       }
 
       for (i = 0; i < cells / width; i++) {

@@ -672,3 +672,47 @@ test "a table that's [] or null is empty, and a column that's left out is null" 
       == CommandResult { stdout: "[\n  \{\"$type\": \"Cash\", \"id\": 1}\n]\n" }
   })
 }
+
+test "rebuild names the list's row and the column that a half-filled value lacks" with scenarios {
+  (line, tables, table, key, column) = each(
+    (
+      `value Line { price: Money? }`,
+      `
+        "order_lines": [
+          {"order_id": 1, "position": 0, "has_price": true, "price_amount": 4, "price_currency": "EUR"},
+          {"order_id": 1, "position": 1, "has_price": true, "price_amount": 5}]
+        `,
+      "order_lines",
+      `{"order_id": 1, "position": 1}`,
+      "price_currency",
+    ),
+    (
+      `value Ship { day: int, price: Money? } value Line { ship: Ship? without flag }`,
+      `
+        "order_lines": [
+          {"order_id": 1, "position": 0, "ship_day": 3, "has_ship_price": true, "ship_price_amount": 5}]
+        `,
+      "order_lines",
+      `{"order_id": 1, "position": 0}`,
+      "ship_price_currency",
+    ),
+    (
+      `value Line { prices: list<Money?> }`,
+      `
+        "order_lines": [{"order_id": 1, "position": 0}],
+        "order_lines_prices": [
+          {"order_id": 1, "lines_position": 0, "position": 0, "has_value": true, "amount": 5}]
+        `,
+      "order_lines_prices",
+      `{"order_id": 1, "lines_position": 0, "position": 0}`,
+      "currency",
+    ),
+  )
+  model =
+    `value Money { amount: int, currency: text } entity Order { key id: int, lines: list<Line> }`
+  with_tool(() => {
+    write_file("m", "{model} {line}")
+    expect run_command("rebuild m -", input: "\{\"order\": [\{\"id\": 1}], {tables}}")
+      == failed(1, "standard input: {table}: the row {key} has a null where {column} needs a value")
+  })
+}

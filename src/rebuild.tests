@@ -1,3 +1,7 @@
+import random
+import ./generated
+import ./objects_json
+
 const shop_model: Str = embed "../examples/shop.model"
 const shop_rows: Str = embed "../examples/shop.rows.json"
 
@@ -92,4 +96,57 @@ test "a list's rows are refused under an absent value that has no flag" {
   expect line_refusal(`"cut_percent": null`, code)
     == `sale_lines_cut_codes: the row {"sale_id": 1, "lines_position": 0, "position": 0} `
       + "isn't part of any object"
+}
+
+// Returns what `rebuild` makes of valid rows once one cell is null.
+fn outcome_of_null(
+  mapped: Mapping,
+  take rows: Database,
+  at: Size,
+  row: Size,
+  column: Size,
+) -> Text {
+  table = mapped.tables[at]
+  rows[at][row][column] = none
+  var refusal = "accepted"
+  _ = from_rows(mapped, rows) catch problem { refusal = problem.message }
+
+  key = rows_json.write_row(table, rows[at][row][..table.key_size])
+  if refusal.strip_prefix("{table.name}: the row {key} ") is some(reason) {
+    if reason.words().has(table.columns[column].name) { return "names the cell" }
+
+    // An optional reference is now absent, and its subtype is left over.
+    if table.columns.get(column + 1) is some(next)
+        and next.origin == "the type of {table.columns[column].origin}"
+        and reason == "should have null in {next.name}" {
+      return "names its subtype"
+    }
+  }
+
+  // A value without a flag is now absent, and its list's rows are left over.
+  is_stray = refusal.ends_with(" isn't part of any object")
+    and mapped.tables[at + 1..].any(list => refusal.starts_with("{list.name}: "))
+  if is_stray { "names a row under it" } else { refusal }
+}
+
+test "a null that's refused is named by its table, its row's key and its column, wherever it is" {
+  set_time_limit(120s)
+  var outcomes = Set<Text>()
+  for seed in 0..200 {
+    case = generated.make(seed, has_inverses: false)  // One of those could need the reference.
+    mapped = mapping.compile(case.model)
+    rows = split.into_rows(mapped, objects_json.read(mapped.model, case.objects_json()))
+    var rng = random.new(seed)
+    for at, table in mapped.tables {
+      for column in table.key_size..table.columns.size {
+        filled =
+          List.filled_by(rows[at].size, row => row).filter(row => rows[at][row][column] is not none)
+        row = rng.choice(filled) else continue
+        outcomes.add(outcome_of_null(mapped, rows, at, row, column))
+      }
+    }
+  }
+
+  expect outcomes.keys().sorted()
+    == ["accepted", "names a row under it", "names its subtype", "names the cell"]
 }

@@ -193,4 +193,6 @@ enough for its rule.
   missing or extra field, a reference to nothing or to the wrong type, a repeated key, unique
   value or set item, or an inverse field with an object too many or too few.
 - That invalid models and damaged rows are refused, and so are rows that leave out any one table.
+- That when `rebuild` refuses a row for lacking a value, it names the table, the row's key and the
+  column. Each column after the key is tried, in 200 of those models.
 - That `check` shows every text exactly, in a report that one long text doesn't blow up.

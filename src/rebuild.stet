@@ -50,8 +50,8 @@ type Index { by_key: Map<Row, Size> = Map(), by_owner: Map<Row, List<Size>> = Ma
 fn index(table: Table, rows: [Row]) -> Index {
   var found = Index {}
   last = table.key_size - 1
-  check_values_are_whole(table, rows)
   for at, row in rows {
+    check_values_are_whole(table, row)
     for column, cell in row {
       if cell is none and table.columns[column].is_required {
         fail row_problem(table, row, "has no {table.columns[column].name}")
@@ -70,17 +70,40 @@ fn index(table: Table, rows: [Row]) -> Index {
   found
 }
 
-// Reading would refuse a half-filled value too, but in a list it would name the owner's table.
-fn check_values_are_whole(table: Table, rows: [Row]) {
+// Reading would refuse a half-filled optional value too, but couldn't name its row or its column.
+fn check_values_are_whole(table: Table, row: Row) {
   for check in table.checks {
-    :null_or_whole(columns, needed) = check else continue
-    for row in rows {
-      filled = columns.first_where(column => row[column] is not none) else continue
-      missing = needed.first_where(column => row[column] is none) else continue
-      reason = "has {table.columns[filled].name} but no {table.columns[missing].name}"
-      fail row_problem(table, row, reason)
+    match check {
+      :null_or_whole(columns, needed) => {
+        filled = columns.first_where(column => row[column] is not none) else continue
+        missing = needed.first_where(column => row[column] is none) else continue
+        reason = "has {table.columns[filled].name} but no {table.columns[missing].name}"
+        fail row_problem(table, row, reason)
+      }
+      :filled_exactly_when(column, :is_true(flag)) => {
+        if row[column] is none and row[flag] == :bool(true) {
+          fail null_problem(table, row, column)
+        }
+      }
+      else => {}
     }
   }
+}
+
+// Returns a column that's null in the row, though the row's subtype needs it.
+fn null_for_subtype(table: Table, row: Row) -> Size? {
+  for check in table.checks {
+    :filled_exactly_when(column, :is_one_of(subtype, names)) = check else continue
+    if row[column] is none and row[subtype] is some(:text(name)) and names.has(name) {
+      return column
+    }
+  }
+
+  none
+}
+
+fn null_problem(table: Table, row: Row, column: Size) -> Problem {
+  row_problem(table, row, "has a null where {table.columns[column].name} needs a value")
 }
 
 fn row_problem(table: Table, row: [Scalar?], reason: Str) -> Problem {
@@ -119,9 +142,12 @@ fn Reader.entity_of(self, table: Size, row: Row) -> Size {
 }
 
 fn Reader.field(self, table: Size, row: Row, stored: StoredField) -> Value {
-  field = stored.placed.field
-  flat.unflatten(field.shape, @slots(row, stored.homes))
-    else fail row_problem(@mapped.tables[table], row, "has a null where {field.name} needs a value")
+  if flat.unflatten(stored.placed.field.shape, @slots(row, stored.homes)) is some(value) {
+    return value
+  }
+
+  column = null_for_subtype(@mapped.tables[table], row) else panic("`index` refuses any other null")
+  fail null_problem(@mapped.tables[table], row, column)
 }
 
 fn Reader.slots(self, row: Row, homes: [Home]) -> List<Slot> {

@@ -55,7 +55,20 @@ test "a value that's there needs its fields" {
   expect from_rows(
     mapped,
     rows_json.read(mapped.tables, `{"a": [{"id": 1, "has_size": true}]}`),
-  ) fails Problem { message: `a: the row {"id": 1} has a null where size needs a value` }
+  ) fails Problem { message: `a: the row {"id": 1} has a null where size_cm needs a value` }
+}
+
+test "a subtype's value needs its fields, in a table that other types share" {
+  mapped = mapping.compile(`
+    value Size { cm: int, unit: text }
+    entity A stored as single { key id: int }
+    entity B extends A { weight: int }
+    entity C extends A { size: Size }
+    `)
+  rows = rows_json.read(mapped.tables, `{"a": [{"id": 1, "subtype": "C", "size_cm": 3}]}`)
+  expect from_rows(mapped, rows) fails Problem {
+    message: `a: the row {"id": 1} has a null where size_unit needs a value`,
+  }
 }
 
 // Returns why a sale is refused whose one line has these cells, and whose cut has these codes.

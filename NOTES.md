@@ -23,7 +23,8 @@
    has something in one of its columns, and null in another that it needs.
 10. `without flag` only changes the answers for a model that says it.
 11. `rebuild` never takes a table that it wasn't given for an empty one.
-12. Objects that nothing else refers to can be deleted together.
+12. Objects that nothing else refers to can be deleted together, and deleting as README.md says
+    never leaves a reference to nothing.
 
 ## Other rules
 - A model is refused if a table would have over 1,600 columns, or if lists nest over 31 deep, since
@@ -53,8 +54,6 @@
 - In a family with several concrete types, each entity's table has a `subtype` column. So does a
   reference to a subtype that shares its table with others.
 - In a `concrete` family, a `unique` field that several types share is stored in the table of keys.
-- Deleting a row deletes its subtype's rows and its lists. An object that another refers to can't
-  be deleted, unless that one is deleted too.
 - Keys on a cycle of tables, and references within one family or one circle of families, are checked
   when the transaction commits. Any other is checked at the end of each statement.
 - The constraints can't see a gap in a list's positions, a missing subtype row, or list rows under

@@ -125,6 +125,34 @@ and its INSERT then fails:
 
 The sizes of an entry and a row are counted after compression, so a longer text may still fit.
 
+## Deleting objects
+
+Delete an object's row from the table that has a row for every object of its family, whatever the
+object's own type is. Its rows in its subtypes' tables and its lists' tables go with it.
+
+| `stored as` | Delete from | In the shop |
+|-|-|-|
+| `single` | The family's one table. | `product` |
+| `joined` | The table of the entity at the top. | `party`, and not `person` or `company` |
+| `concrete` | The table of the family's keys. If only one entity isn't abstract there's none, so use that entity's table. | `payment_keys`, and not `cash` or `transfer` |
+
+The database then refuses to leave a reference to nothing, by the commit at the latest. To delete
+objects along with those that refer to them, use one transaction, and start with those that refer.
+Within a family, or among families that refer to each other in a circle, any order will do.
+
+    BEGIN;
+    DELETE FROM "order" WHERE number = 100;
+    DELETE FROM payment_keys WHERE id = 2;
+    COMMIT;
+
+**Deleting from any other table breaks the object, and the database may not notice.**
+- From a subtype's table, it leaves the object's rows in the tables above, and references to those
+  still pass. `DELETE FROM transfer` succeeds, though order 100 refers to that payment, which now
+  has only a key. `rebuild` then refuses all of the rows, saying that the one in `transfer` is
+  missing. In a `concrete` family this goes for the top entity's own table too.
+- From a list's or a set's table, it only removes items. If that leaves a gap in a list's positions,
+  `rebuild` refuses the rows.
+
 ## What's proved, and what isn't
 
 The proofs and the checks are about models, objects and rows in memory. Reading a model's text,
@@ -187,8 +215,8 @@ enough for its rule.
   `rebuild` does, but for the mistakes that NOTES.md says they can't see. With 50 of them, deleting
   an object or a whole family deletes all of its rows, and is refused just if an object that's left
   refers to it. So does deleting from several families together, in all the models that have
-  several, with those on a circle in a random order and its reverse. The damage and the deletions
-  are tried without the inverse fields.
+  several, with those on a circle in a random order and its reverse. Each deletion is from the table
+  that's named above. The damage and the deletions are tried without the inverse fields.
 - That generated objects with one planted mistake are refused for it: a value that doesn't fit, a
   missing or extra field, a reference to nothing or to the wrong type, a repeated key, unique
   value or set item, or an inverse field with an object too many or too few.

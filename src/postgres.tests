@@ -14,7 +14,7 @@ import ./objects_json
 import ./rebuild
 import ./rows_json
 import ./samples { Object }
-import ./schema { Database, Row }
+import ./schema { Database, Row, Table }
 import ./split
 import ./sql
 import ./values { Shape }
@@ -348,9 +348,24 @@ test "the constraints refuse the same damaged rows as rebuild, but for those tha
   })
 }
 
-// Deletes some of one family's objects from its first table, in one statement.
+// Returns the table that README.md says to delete from, which it knows by its comment in the SQL.
+fn table_to_delete_from(mapped: Mapping, entity: Size) -> Table {
+  family = mapped.model.family_of(entity)
+  top = mapped.model.entities[family.root].name
+  types = mapped.model.names_of(mapped.model.entities[family.root].concrete_types)
+  purpose = match family.strategy {
+    :single => "Each {top}, whatever its subtype."
+    :joined => "Each {top}."
+    :concrete if types.size == 1 => "Each object whose type is exactly {types[0]}."
+    :concrete => "The key of each {top}, whichever table has the rest."
+  }
+
+  mapped.tables.first_where(table => table.purpose == purpose) else panic("there's such a table")
+}
+
+// Deletes some of one family's objects, in one statement.
 fn deletion(mapped: Mapping, objects: [Object]) -> Text {
-  table = mapped.tables[mapped.layout.tables_of[objects[0].entity][0]]
+  table = table_to_delete_from(mapped, objects[0].entity)
   keys = objects.map(object => "$key${object.key(mapped.model).json()}$key$::jsonb").join(", ")
   "DELETE FROM \"{table.name}\" WHERE to_jsonb(\"{table.columns[0].name}\") IN ({keys});"
 }
@@ -477,6 +492,22 @@ test "objects that nothing else refers to can be deleted together, a circle's in
     }
 
     expect circle_sizes.has_all(Set.of([1, 2, 3]))
+  })
+}
+
+test "the shop's payment is deleted by its key, and only broken by deleting its subtype's row" {
+  test_db.connect(connection => with db.Pool = db.new_pool(), db.Db = connection {
+    mapped = load(shop_model, shop_objects)
+    expect verdict(`DELETE FROM payment_keys WHERE id = 2`) == "foreign key"
+
+    run(`DELETE FROM transfer;`)
+    expect stored_objects(mapped) fails values.Problem {
+      message: `transfer: the row {"id": 2} is missing`,
+    }
+
+    _ = load(shop_model, shop_objects)
+    run(`DELETE FROM "order" WHERE number = 100; DELETE FROM payment_keys WHERE id = 2;`)
+    expect stored_objects(mapped).size == 7
   })
 }
 

@@ -1,15 +1,11 @@
 # Notes
 
 ## Open questions about the spec
-- Should `without flag` be allowed on a value that can be there with all of its columns null, such
-  as `Address { street: text?, city: text? }`? Its ticket allows any optional embedded value, but an
-  empty one would then come back absent, against SPEC.md and rules 1 and 2. So the model is refused,
-  naming the field. Allowing it would mean giving up those rules for such a field, or making its
-  empty value invalid.
+None.
 
 ## Rules that must always hold
 1. Every valid object comes back from its rows with the same subtype, values and list order, and
-   with any inverse fields that it gave.
+   with any inverse fields that it gave, up to README.md's limit on a file's size.
 2. An absent embedded value never turns into one whose fields are all empty, or the other way.
 3. The SQL runs from top to bottom: nothing refers to a table that doesn't exist yet, and tables
    that refer to each other get their linking constraints after both exist.

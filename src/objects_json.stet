@@ -35,12 +35,9 @@ fn read_object(model: Model, node: json.Node, edit given: List<GivenInverse>) ->
   inverse_names = model.entities[entity].inverses.map(at => model.inverses[at].name.text[..])
   names = MemberNames(fields.map(field => field.name[..]) + inverse_names + [type_member])
   members = documents.members(node, names)
-  object = Object {
-    entity,
-    fields: List.filled_by(
-      fields.size,
-      at => read_field(model, fields[at].shape, members[at], node, fields[at].name),
-    ),
+  var object = Object { entity, fields: List.filled(fields.size, Value.absent) }
+  for at, field in fields {
+    object.fields[at] = read_field(model, field.shape, members[at], node, field.name)
   }
 
   given.append(read_inverses(model, object, members[fields.size..]))
@@ -100,12 +97,12 @@ fn read_value(model: Model, shape: Shape, node: json.Node) -> Value
     :optional(inner, _) => if node.has_value() { read_value(model, inner, node) } else { :absent }
     :embedded(members) => {
       given = documents.members(node, MemberNames(members.map(member => member.name[..])))
-      :embedded(
-        List.filled_by(
-          members.size,
-          at => read_field(model, members[at].shape, given[at], node, members[at].name),
-        )
-      )
+      var fields = List.filled(members.size, Value.absent)
+      for at, member in members {
+        fields[at] = read_field(model, member.shape, given[at], node, member.name)
+      }
+
+      :embedded(fields)
     }
     :collection(:list, item) => :items(node.items().map(each => read_value(model, item, each)))
     :collection(:set, item) => {

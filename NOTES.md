@@ -56,6 +56,6 @@ None.
   an absent value or an owner of the wrong subtype. Nor do they refuse a decimal that's NaN, a date
   outside the years 1 to 9999, or an object with nobody for an inverse field of plain type `T`.
   `rebuild` refuses all of those.
-- `rebuild` refuses a half-filled value by the table that holds its row, that row's key, and a column
-  that it lacks. A value whose flag is false lacks nothing, so it's refused by a cell that it has.
+- `rebuild` refuses a half-filled value by the table that holds its row, that row's key, and a
+  column that it lacks. If its flag is false it lacks nothing, and is refused by a cell that it has.
 - Only the first mistake is reported, and nothing else is printed.

@@ -116,9 +116,10 @@ Rows are a JSON object with an array for each table, in any order, as PostgreSQL
 them. See examples/shop.rows.json. `rebuild` refuses rows that leave out one of the model's tables,
 so write an empty one as `[]` or `null`. A column that's left out is null.
 
-A file of objects or rows has to be under 1 GiB, so 1,073,741,823 bytes at most, and so does standard
-input. That goes for rows that `split` wrote too. They have every column of their table, so in a
-`single` family with many subtypes, a few megabytes of objects can make more than `rebuild` reads.
+A file of objects or rows has to be under 1 GiB, so 1,073,741,823 bytes at most, and so does
+standard input. That goes for rows that `split` wrote too. They have every column of their table, so
+in a `single` family with many subtypes, a few megabytes of objects can make more than `rebuild`
+reads. Leaving out null columns makes a file smaller, but they still take time and memory.
 
 PostgreSQL has limits on bytes, and `check` doesn't see them. A sample that's over one is accepted,
 and its INSERT then fails:

@@ -208,8 +208,6 @@ enough for its rule.
 - The whole trip, on generated models. They have every strategy, keys of every type, name and
   position, decimals of 1 to 18 digits, every kind of `unique` field, lists of up to 300 items, and
   names that collide. A script takes 50,000 objects, and a list as long, through the built program.
-- That rows and objects of about 1,600 columns take no more than three times as long as narrow ones
-  with as many cells, in `split`, `rebuild` and `check` (test/wide.sh).
 - That those models' inverse fields hold what a slow search of the objects' JSON finds, that they
   change no table, constraint or row, and that just the right columns are indexed. A script takes
   a customer with 50,000 orders, and 50,000 with one each, through the built program.
@@ -219,9 +217,9 @@ enough for its rule.
   that the objects come back from it. With a row or a cell damaged, the constraints refuse just what
   `rebuild` does, but for the mistakes that NOTES.md says they can't see. With 50 of them, deleting
   an object or a whole family deletes all of its rows, and is refused just if an object that's left
-  refers to it. So does deleting from several families together, in all the models that have
-  several, with those on a circle in a random order and its reverse. Each deletion is from the table
-  that's named above. The damage and the deletions are tried without the inverse fields.
+  refers to it. The same holds for several families together, with those on a circle in a random
+  order and its reverse. Each deletion is from the table that "Deleting objects" names. The damage
+  and the deletions are tried without the inverse fields.
 - That generated objects with one planted mistake are refused for it: a value that doesn't fit, a
   missing or extra field, a reference to nothing or to the wrong type, a repeated key, unique
   value or set item, or an inverse field with an object too many or too few.
@@ -229,3 +227,5 @@ enough for its rule.
 - That when `rebuild` refuses a row for lacking a value, it names the table, the row's key and the
   column. Each column after the key is tried, in 200 of those models.
 - That `check` shows every text exactly, in a report that one long text doesn't blow up.
+- That rows and objects of about 1,600 columns take no more than three times as long as narrow ones
+  with as many cells, in `split`, `rebuild` and `check` (test/wide.sh).

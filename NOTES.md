@@ -1,26 +1,22 @@
 # Notes
 
-## Open questions about the spec
-None.
-
 ## Rules that must always hold
 1. Every valid object comes back from its rows with the same subtype, values and list order, and
-   with any inverse fields that it gave, up to README.md's limit on a file's size.
-2. An absent embedded value never turns into one whose fields are all empty, or the other way.
+   with any inverse fields that it gave, up to README.md's limit on a file's size. So an absent
+   embedded value never turns into one whose fields are all empty, or the other way.
+2. Samples or rows that don't fit the model are refused, and never rounded, dropped or mended. That
+   includes rows that leave out a table, and a half-filled value, with a flag or without: one that
+   has something in one of its columns, and null in another that it needs.
 3. The SQL runs from top to bottom: nothing refers to a table that doesn't exist yet, and tables
    that refer to each other get their linking constraints after both exist.
-4. The database accepts the rows of valid objects, up to its limits on bytes.
+4. The database accepts the rows of valid objects, up to its limits on bytes, and never accepts a
+   half-filled value.
 5. Two things never share a table or a column because their names are alike.
-6. A sample or a row that doesn't fit the model is refused. It's never rounded, dropped or mended.
-7. The two ends of a relationship never disagree: an object is in an inverse field exactly when it's
-   of the field's type, or a subtype, and refers to the field's owner along the field's path.
-8. Adding an inverse field changes no table, constraint or row.
-9. Neither the database nor `rebuild` accepts a half-filled value, with a flag or without: one that
-   has something in one of its columns, and null in another that it needs.
-10. `without flag` only changes the answers for a model that says it.
-11. `rebuild` never takes a table that it wasn't given for an empty one.
-12. Objects that nothing else refers to can be deleted together, and deleting as README.md says
-    never leaves a reference to nothing.
+6. An inverse field adds or changes no table, constraint or row, and never disagrees with the stored
+   end: an object is in it exactly when it's of the field's type, or a subtype, and refers to the
+   field's owner along the field's path.
+7. Objects that nothing else refers to can be deleted together, and deleting as README.md says
+   never leaves a reference to nothing.
 
 ## Other rules
 - A model is refused if a table would have over 1,600 columns, or if lists nest over 31 deep, since
@@ -35,9 +31,8 @@ None.
   model's lines can end in LF, CR LF or CR.
 - An `int` has 64 bits, a decimal has at most 18 digits, a date is in the years 1 to 9999, and a
   text can't have a NUL. A decimal comes back with all of its places, as in 24.50.
-- A stored list or set that isn't optional has to be given, even if it's empty.
-- An inverse field that's null isn't the same as one that's left out: it's refused if somebody
-  refers to the object. An inverse set that's given can't have an item twice.
+- A stored list or set that isn't optional has to be given, even if it's empty. An inverse set
+  that's given can't have an item twice, as a stored one can't.
 - Objects are printed in order of family and key, and a set's items in ascending order.
 - A text's control characters and direction marks are printed as escapes, such as `\u200f`.
 - `check` lines up cells that are up to 80 characters wide. A wider one is shown whole, and pushes

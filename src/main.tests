@@ -1,10 +1,8 @@
 // These tests run the real main on a simulated machine.
 import server/scenarios { CommandResult, run_command, start_command, write_file }
-
-const shop_model: [u8] = embed "../examples/shop.model"
-const shop_sql: Str = embed "../examples/shop.sql"
-const shop_objects: [u8] = embed "../examples/shop.json"
-const shop_rows: Str = embed "../examples/shop.rows.json"
+import ./examples {
+  orders_model, orders_objects, orders_rows, shop_model, shop_objects, shop_rows, shop_sql,
+}
 
 fn with_tool(scene: fn()) {
   scenarios.run(
@@ -148,10 +146,6 @@ test "a reader that goes away ends the tool with 141" with scenarios {
     expect process.wait_for_exit(1m) == 141
   })
 }
-
-const orders_model: Str = embed "../examples/orders.model"
-const orders_objects: Str = embed "../examples/orders.json"
-const orders_rows: Str = embed "../examples/orders.rows.json"
 
 test "tables ends with the indexes that the inverse fields need" with scenarios {
   with_tool(() => {

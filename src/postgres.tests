@@ -6,11 +6,12 @@ import sql as statements
 import server/db
 import server/test_db
 import ./damage
+import ./examples { shop_model, shop_objects }
+import ./fixtures { Fixture }
 import ./generated
 import ./indexes
 import ./mapping { Home, Mapping }
 import ./model { Model }
-import ./objects_json
 import ./rebuild
 import ./rows_json
 import ./samples { Object }
@@ -32,18 +33,20 @@ fn inserts(mapped: Mapping, rows: Database) -> Text {
   sql.inserts(mapped.tables, rows).trim_prefix("BEGIN;\n").trim_suffix("COMMIT;\n")
 }
 
-fn create(model: Str) -> Mapping {
-  mapped = mapping.compile(model)
+// Replaces whatever the database has with the model's tables.
+fn create(mapped: Mapping) {
   run("DROP SCHEMA public CASCADE; CREATE SCHEMA public;")
   run(sql.definitions(mapped.tables, indexes.of(mapped)))
-  mapped
 }
 
-fn load(model: Str, objects: Str) -> Mapping {
-  mapped = create(model)
-  run(inserts(mapped, split.into_rows(mapped, objects_json.read(mapped.model, objects))))
-  mapped
+// Creates the fixture's tables, and inserts its rows.
+fn load(fixture: Fixture) -> Mapping {
+  create(fixture.mapped)
+  run(inserts(fixture.mapped, fixture.rows))
+  fixture.mapped
 }
+
+fn load_text(model: Str, objects: Str) -> Mapping { load(fixtures.of_text(model, objects)) }
 
 // Returns the objects that the database holds, in the order of their text.
 fn stored_objects(mapped: Mapping) -> List<Text> {
@@ -54,7 +57,7 @@ fn stored_objects(mapped: Mapping) -> List<Text> {
   })
 
   rebuilt = rebuild.from_rows(mapped, rows_json.read(mapped.tables, "\{{members.join(",")}}"))
-  objects_json.write_lines(mapped.model, rebuilt).sorted()
+  fixtures.lines_of(mapped, rebuilt)
 }
 
 // The generated cases that are tried on PostgreSQL have the seeds below this.
@@ -63,8 +66,7 @@ const case_count = 100
 test "the cases have every kind of key, decimal and unique field, and long lists" {
   var seen = Set<Text>()
   for seed in 0..case_count {
-    case = generated.make(seed)
-    mapped = mapping.compile(case.model)
+    Fixture { mapped, rows, .. } = fixtures.of(generated.make(seed))
     for family in mapped.model.families {
       seen.add("{"{family.key_type}".cut('(').0} key")
       if family.key_field > 0 { seen.add("late key") }
@@ -82,7 +84,6 @@ test "the cases have every kind of key, decimal and unique field, and long lists
       }
     }
 
-    rows = split.into_rows(mapped, objects_json.read(mapped.model, case.objects_json()))
     if rows.any(table => table.any(row => row.has(:int(256)))) { seen.add("long list") }
   }
 
@@ -149,13 +150,10 @@ test "PostgreSQL creates the tables, accepts the rows and gives the objects back
   test_db.connect(connection => with db.Pool = db.new_pool(), db.Db = connection {
     for seed in 0..case_count {
       case = generated.make(seed)
-      expect stored_objects(load(case.model, case.objects_json())) == case.objects.sorted()
+      expect stored_objects(load(fixtures.of(case))) == case.objects.sorted()
     }
   })
 }
-
-const shop_model: Str = embed "../examples/shop.model"
-const shop_objects: Str = embed "../examples/shop.json"
 
 // Returns the kind of constraint that refuses each change, and undoes those that none does.
 fn verdicts(changes: [Text]) -> List<Text> {
@@ -182,7 +180,7 @@ fn verdict(change: Str) -> Text { verdicts(["{change};"])[0] }
 
 test "the constraints refuse rows that no valid object would have" {
   test_db.connect(connection => with db.Pool = db.new_pool(), db.Db = connection {
-    _ = load(shop_model, shop_objects)
+    _ = load_text(shop_model, shop_objects)
     expect verdict(`UPDATE party SET address_city = 'York' WHERE id = 2`) == "accepted"
     expect verdict(`UPDATE party SET address_city = 'York' WHERE id = 3`) == "check"
     expect verdict(`UPDATE product SET subtype = 'Book' WHERE code = 'V-1'`) == "check"
@@ -207,7 +205,7 @@ test "rebuild refuses the numbers and dates that only PostgreSQL has" {
     `UPDATE person SET born = '0001-01-01 BC';`,
   )
   test_db.connect(connection => with db.Pool = db.new_pool(), db.Db = connection {
-    mapped = load(shop_model, shop_objects)
+    mapped = load_text(shop_model, shop_objects)
     run(change)
     expect stored_objects(mapped) fails values.Problem { .. }
   })
@@ -234,7 +232,8 @@ const job_cells: List<(Text, Text)> = [
 
 test "of all the ways to fill a value that has no flag, only the whole ones are accepted" {
   test_db.connect(connection => with db.Pool = db.new_pool(), db.Db = connection {
-    mapped = create(parcel_model)
+    mapped = mapping.compile(parcel_model)
+    create(mapped)
     var labels = List<Text>(), copies = List<Database>()
     for (subtype, has_box) in [("Vehicle", false), ("Van", false), ("Van", true)] {
       for mask in 0..(1 << job_cells.size) {
@@ -305,11 +304,11 @@ fn is_hidden_from_constraints(mapped: Mapping, rows: Database, refusal: Str) -> 
 // Returns what PostgreSQL and `rebuild` each made of a case's damaged rows.
 fn damage_outcomes(seed: Int) -> Set<Text> {
   case = generated.make(seed, has_inverses: false)  // No constraint covers those.
-  mapped = create(case.model)
-  valid = split.into_rows(mapped, objects_json.read(mapped.model, case.objects_json()))
-  copies = damage.copies(mapped, valid, seed)
+  Fixture { mapped, rows, .. } = fixtures.of(case)
+  create(mapped)
+  copies = damage.copies(mapped, rows, seed)
   var outcomes = Set<Text>()
-  for at, word in verdicts(copies.map(rows => inserts(mapped, rows))) {
+  for at, word in verdicts(copies.map(damaged => inserts(mapped, damaged))) {
     _ = rebuild.from_rows(mapped, copies[at]) catch problem {
       outcomes.add(
         if word != "accepted" {
@@ -413,8 +412,8 @@ test "deleting objects deletes all of their rows, unless one that's left refers 
   test_db.connect(connection => with db.Pool = db.new_pool(), db.Db = connection {
     for seed in 0..case_count / 2 {
       case = generated.make(seed, has_inverses: false)  // No constraint covers those.
-      mapped = load(case.model, case.objects_json())
-      objects = objects_json.read(mapped.model, case.objects_json()).objects
+      fixture = fixtures.of(case)
+      (mapped, objects) = (load(fixture), fixture.objects.objects)
       tries = groups_to_delete(mapped, objects).map(group => (group, deletion(mapped, group)))
       expect_deletions(mapped, objects, seed, tries)
     }
@@ -469,12 +468,12 @@ test "objects that nothing else refers to can be deleted together, a circle's in
     var circle_sizes = Set<Int>()
     for seed in 0..case_count {
       case = generated.make(seed, has_inverses: false)  // No constraint covers those.
-      model = mapping.compile(case.model).model
+      fixture = fixtures.of(case)
+      model = fixture.mapped.model
       if model.families.size == 1 { continue }
       circle_sizes.add(circle_size(model))
 
-      mapped = load(case.model, case.objects_json())
-      objects = objects_json.read(model, case.objects_json()).objects
+      (mapped, objects) = (load(fixture), fixture.objects.objects)
       var rng = random.new(seed), tries = List<(List<Object>, Text)>()
       for family in 0..model.families.size {
         var families = families_leading_to(model, family).keys()
@@ -497,7 +496,7 @@ test "objects that nothing else refers to can be deleted together, a circle's in
 
 test "the shop's payment is deleted by its key, and only broken by deleting its subtype's row" {
   test_db.connect(connection => with db.Pool = db.new_pool(), db.Db = connection {
-    mapped = load(shop_model, shop_objects)
+    mapped = load_text(shop_model, shop_objects)
     expect verdict(`DELETE FROM payment_keys WHERE id = 2`) == "foreign key"
 
     run(`DELETE FROM transfer;`)
@@ -505,7 +504,7 @@ test "the shop's payment is deleted by its key, and only broken by deleting its 
       message: `transfer: the row {"id": 2} is missing`,
     }
 
-    _ = load(shop_model, shop_objects)
+    _ = load_text(shop_model, shop_objects)
     run(`DELETE FROM "order" WHERE number = 100; DELETE FROM payment_keys WHERE id = 2;`)
     expect stored_objects(mapped).size == 7
   })
@@ -513,7 +512,7 @@ test "the shop's payment is deleted by its key, and only broken by deleting its 
 
 test "objects whose lists refer to each other can be deleted together" {
   test_db.connect(connection => with db.Pool = db.new_pool(), db.Db = connection {
-    _ = load(
+    _ = load_text(
       `entity A { key id: int, friends: list<A> }`,
       `[{"$type": "A", "id": 1, "friends": [2]}, {"$type": "A", "id": 2, "friends": [1]}]`,
     )
@@ -536,7 +535,7 @@ fn expect_deleted_together(mapped: Mapping, first: Str, second: Str) {
 
 test "a team and its members can be deleted together" {
   test_db.connect(connection => with db.Pool = db.new_pool(), db.Db = connection {
-    mapped = load(
+    mapped = load_text(
       `entity Team { key id: int, members: list<Player> } entity Player { key id: int, team: Team }`,
       `[{"$type": "Team", "id": 1, "members": [1]}, {"$type": "Player", "id": 1, "team": 1}]`,
     )
@@ -554,7 +553,7 @@ test "a company and its account can be deleted together, however it's stored" {
   objects =
     `[{"$type": "Company", "id": 1, "account": 1}, {"$type": "Account", "id": 1, "owner": 1}]`
   test_db.connect(connection => with db.Pool = db.new_pool(), db.Db = connection {
-    expect_deleted_together(load(model.replace("STRATEGY", strategy), objects), top, "account")
+    expect_deleted_together(load_text(model.replace("STRATEGY", strategy), objects), top, "account")
   })
 }
 
@@ -563,7 +562,7 @@ test "a text comes back from PostgreSQL, whichever of its characters the SQL has
   text = codes.map(code => "{Char.of(u32(code)) else panic("it's a character")}").join("")
   object = "\{\"$type\": \"A\", \"id\": 1, \"note\": {json.quote(text)}}"
   test_db.connect(connection => with db.Pool = db.new_pool(), db.Db = connection {
-    stored = stored_objects(load(`entity A { key id: int, note: text }`, "[{object}]"))
+    stored = stored_objects(load_text(`entity A { key id: int, note: text }`, "[{object}]"))
     expect stored.size == 1 and json.parse(stored[0]).root().equals(json.parse(object).root())
   })
 }
@@ -574,7 +573,7 @@ test "the widest table and the deepest list that are allowed can be created" {
   model = "entity A \{ key id: int {fields} deep: {lists} }"
   object = "\{\"$type\": \"A\", \"id\": 1, \"deep\": {"[".repeat(31)}7{"]".repeat(31)}}"
   test_db.connect(connection => with db.Pool = db.new_pool(), db.Db = connection {
-    expect stored_objects(load(model, "[{object}]"))[0].ends_with("7{"]".repeat(31)}}")
+    expect stored_objects(load_text(model, "[{object}]"))[0].ends_with("7{"]".repeat(31)}}")
   })
 }
 
@@ -595,7 +594,7 @@ test "a value without a flag can be as wide as its table, and nest as deep as an
     `{"$type": "A", "id": 2, "v": VALUE}`.replace("VALUE", value),
   ]
   test_db.connect(connection => with db.Pool = db.new_pool(), db.Db = connection {
-    expect stored_objects(load(model, "[{objects.join(",")}]")) == objects
+    expect stored_objects(load_text(model, "[{objects.join(",")}]")) == objects
   })
 }
 
@@ -603,7 +602,9 @@ test "a key's name isn't cut down to the one that PostgreSQL gives a check" {
   model =
     "value V \{ x: int } entity {"A".repeat(57)} \{ key id: int, unique check_in: int, v: V? }"
   test_db.connect(connection => with db.Pool = db.new_pool(), db.Db = connection {
-    expect create(model).tables.size == 1
+    mapped = mapping.compile(model)
+    create(mapped)
+    expect mapped.tables.size == 1
   })
 }
 
@@ -613,6 +614,8 @@ test "many tables can be created whose names are only told apart by their ends" 
   // The lists' tables want names of just 63 bytes, or ones that have to be cut and numbered.
   model = "entity {"A".repeat(each(59, 70))} \{ key id: int {lists} }"
   test_db.connect(connection => with db.Pool = db.new_pool(), db.Db = connection {
-    expect create(model).tables.size == 101
+    mapped = mapping.compile(model)
+    create(mapped)
+    expect mapped.tables.size == 101
   })
 }

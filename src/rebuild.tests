@@ -1,19 +1,18 @@
 import random
+import ./examples { shop_model, shop_rows }
+import ./fixtures { Fixture, refusal_of }
 import ./generated
-import ./objects_json
 
-const shop_model: Str = embed "../examples/shop.model"
-const shop_rows: Str = embed "../examples/shop.rows.json"
+// Returns why these rows are refused, or else "accepted".
+fn rows_refusal(model: Str, rows: Str) -> Text {
+  mapped = mapping.compile(model) catch _ { panic("the model is valid") }
+  refusal_of(() => from_rows(mapped, rows_json.read(mapped.tables, rows)))
+}
 
 // Returns why the example's rows are refused, once `from` in them is changed to `to`.
 fn refusal(from: Str, to: Str) -> Text {
-  mapped = mapping.compile(shop_model) catch _ { panic("the model is valid") }
   if not shop_rows.contains(from) { panic("the rows have the text to change") }
-  _ = from_rows(mapped, rows_json.read(mapped.tables, shop_rows.replace(from, to))) catch problem {
-    return problem.message
-  }
-
-  "accepted"
+  rows_refusal(shop_model, shop_rows.replace(from, to))
 }
 
 test "a list's order comes from its positions, and not from the order of its rows" {
@@ -73,27 +72,18 @@ test "a subtype's value needs its fields, in a table that other types share" {
 
 // Returns why a sale is refused whose one line has these cells, and whose cut has these codes.
 fn line_refusal(cells: Str, codes: Str = "") -> Text {
-  mapped = mapping.compile(`
+  model = `
     value Limit { until: date }
     value Cut { note: text?, percent: int, limit: Limit? without flag, codes: list<int> }
     value Line { item: text, cut: Cut? without flag }
     entity Sale { key id: int, lines: list<Line> }
-    `) catch _ {
-    panic("the model is valid")
-  }
-
+    `
   rows = `
     {"sale": [{"id": 1}],
      "sale_lines": [{"sale_id": 1, "position": 0, "item": "pen", CELLS}],
      "sale_lines_cut_codes": [CODES]}
     `
-    .replace("CELLS", cells)
-    .replace("CODES", codes)
-  _ = from_rows(mapped, rows_json.read(mapped.tables, rows)) catch problem {
-    return problem.message
-  }
-
-  "accepted"
+  rows_refusal(model, rows.replace("CELLS", cells).replace("CODES", codes))
 }
 
 test "a half-filled value without a flag is refused by the name of its own table" {
@@ -121,8 +111,7 @@ fn outcome_of_null(
 ) -> Text {
   table = mapped.tables[at]
   rows[at][row][column] = none
-  var refusal = "accepted"
-  _ = from_rows(mapped, rows) catch problem { refusal = problem.message }
+  refusal = refusal_of(() => from_rows(mapped, rows))
 
   key = rows_json.write_row(table, rows[at][row][..table.key_size])
   if refusal.strip_prefix("{table.name}: the row {key} ") is some(reason) {
@@ -147,8 +136,7 @@ test "a null that's refused is named by its table, its row's key and its column,
   var outcomes = Set<Text>()
   for seed in 0..200 {
     case = generated.make(seed, has_inverses: false)  // One of those could need the reference.
-    mapped = mapping.compile(case.model)
-    rows = split.into_rows(mapped, objects_json.read(mapped.model, case.objects_json()))
+    Fixture { mapped, rows, .. } = fixtures.of(case)
     var rng = random.new(seed)
     for at, table in mapped.tables {
       for column in table.key_size..table.columns.size {

@@ -1,20 +1,17 @@
 import json
 import random
+import ./examples { shop_model, shop_objects }
+import ./fixtures { Fixture, lines_of, refusal_of }
 import ./generated
 import ./schema { Column }
 import ./values { Scalar }
-
-// The objects as `rebuild` prints them, in the order of their text.
-fn lines_of(mapped: Mapping, objects: Samples) -> List<Text> {
-  objects_json.write_lines(mapped.model, objects).sorted()
-}
 
 test "any valid objects come back from their rows' JSON, whatever order the rows are in" (
   seed: Int,
 ) {
   case = generated.make(seed)
-  mapped = mapping.compile(case.model)
-  var rows = make(mapped, objects_json.read(mapped.model, case.objects_json())).rows
+  Fixture { mapped, objects, .. } = fixtures.of(case)
+  var rows = make(mapped, objects).rows
   var rng = random.new(seed)
   for edit table in rows { rng.shuffle(edit table) }
 
@@ -23,9 +20,7 @@ test "any valid objects come back from their rows' JSON, whatever order the rows
 }
 
 test "rows are read just if they give every table, even one that's empty" (seed: Int) {
-  case = generated.make(seed)
-  mapped = mapping.compile(case.model)
-  rows = split.into_rows(mapped, objects_json.read(mapped.model, case.objects_json()))
+  Fixture { mapped, rows, .. } = fixtures.of(generated.make(seed))
   whole = json.parse(rows_json.write(mapped.tables, rows)).tree()
   for at, table in mapped.tables {
     var changed = copy whole, emptied = copy rows
@@ -36,34 +31,34 @@ test "rows are read just if they give every table, even one that's empty" (seed:
     }
 
     _ = changed.remove(table.name)
-    var refusal = "accepted"
-    _ = rows_json.read(mapped.tables, changed.json()) catch problem { refusal = problem.message }
-    expect refusal == "{table.name}: this table is left out. An empty table is written []"
+    expect refusal_of(() => rows_json.read(mapped.tables, changed.json()))
+      == "{table.name}: this table is left out. An empty table is written []"
   }
 }
 
 test "inverse fields change no table or row, and are worked out if they're left out" (seed: Int) {
-  (case, plain) = (generated.make(seed), generated.make(seed, has_inverses: false))
-  (mapped, plain_mapped) = (mapping.compile(case.model), mapping.compile(plain.model))
-  expect mapped.tables == plain_mapped.tables
+  (case, plain_case) = (generated.make(seed), generated.make(seed, has_inverses: false))
+  plain = fixtures.of(plain_case)
+  rows = make(plain.mapped, plain.objects).rows
+  for given in [case, plain_case] {
+    Fixture { mapped, objects, .. } = fixtures.of_text(case.model, given.objects_json())
+    expect mapped.tables == plain.mapped.tables
 
-  rows = make(plain_mapped, objects_json.read(plain_mapped.model, plain.objects_json())).rows
-  for objects in [case.objects_json(), plain.objects_json()] {
-    trip = make(mapped, objects_json.read(mapped.model, objects))
+    trip = make(mapped, objects)
     expect trip.rows == rows and lines_of(mapped, trip.rebuilt) == case.objects.sorted()
   }
 }
 
 test "a field that's without its flag loses that column, and no other cell changes" (seed: Int) {
-  (case, flagged) =
-    (generated.make(seed, flagless_chance: 1.0), generated.make(seed, flagless_chance: 0.0))
-  (mapped, flagged_mapped) = (mapping.compile(case.model), mapping.compile(flagged.model))
-  trip = make(mapped, objects_json.read(mapped.model, case.objects_json()))
-  rows = make(flagged_mapped, objects_json.read(flagged_mapped.model, flagged.objects_json())).rows
-  expect lines_of(mapped, trip.rebuilt) == flagged.objects.sorted()
-  expect mapped.tables.map(table => table.name) == flagged_mapped.tables.map(table => table.name)
+  Fixture { mapped, objects, .. } = fixtures.of(generated.make(seed, flagless_chance: 1.0))
+  flagged_case = generated.make(seed, flagless_chance: 0.0)
+  flagged = fixtures.of(flagged_case)
+  trip = make(mapped, objects)
+  rows = make(flagged.mapped, flagged.objects).rows
+  expect lines_of(mapped, trip.rebuilt) == flagged_case.objects.sorted()
+  expect mapped.tables.map(table => table.name) == flagged.mapped.tables.map(table => table.name)
 
-  for at, table in flagged_mapped.tables {
+  for at, table in flagged.mapped.tables {
     columns = mapped.tables[at].columns
     var kept = List<Int>()
     for position, column in table.columns {
@@ -132,19 +127,16 @@ test "objects with one mistake are refused for it, wherever it is" {
   cases = List.filled_by(80, seed => generated.make(seed, flaw)).filter(case => case.has_flaw)
   expect cases.size >= 10
   for case in cases {
-    var refusal = "accepted"
     of_model = mapping.compile(case.model).model
-    _ = objects_json.read(of_model, case.objects_json()) catch problem { refusal = problem.message }
-    expect refusal.contains(flaw.words)
+    expect refusal_of(() => objects_json.read(of_model, case.objects_json())).contains(flaw.words)
   }
 }
 
 type Damage = remove_row | repeat_row | clear_cell | borrow_cell
 
 test "damaged rows are refused, or else they hold other objects" (seed: Int, damage: Damage) {
-  case = generated.make(seed)
-  mapped = mapping.compile(case.model)
-  original = make(mapped, objects_json.read(mapped.model, case.objects_json()))
+  Fixture { mapped, objects, .. } = fixtures.of(generated.make(seed))
+  original = make(mapped, objects)
   var rows = copy original.rows, rng = random.new(seed)
   edit table = rows[rng.below(rows.size)]
   if table.is_empty() { return }
@@ -164,9 +156,6 @@ test "damaged rows are refused, or else they hold other objects" (seed: Int, dam
 
 fn row_sets(rows: Database) -> List<Set<Row>> { rows.map(table => Set.of(table)) }
 
-const shop_model: [u8] = embed "../examples/shop.model"
-const shop_objects: [u8] = embed "../examples/shop.json"
-
 // Changes one byte, or cuts the text there.
 fn damaged(text: [u8], position: u16, new_byte: u8?) -> List<u8> {
   var bytes = copy text
@@ -180,8 +169,13 @@ test "a damaged model or sample is refused, or else makes the trip" (
   position: u16,
   new_byte: u8?,
 ) {
-  source = if is_model { damaged(shop_model, position, new_byte) } else { copy shop_model }
-  objects = if is_model { copy shop_objects } else { damaged(shop_objects, position, new_byte) }
+  source = if is_model { damaged(shop_model, position, new_byte) } else { copy shop_model.bytes }
+  objects = if is_model {
+    copy shop_objects.bytes
+  } else {
+    damaged(shop_objects, position, new_byte)
+  }
+
   mapped = mapping.compile(source.utf8_lossy()) catch _ { return }
   valid = objects_json.read(mapped.model, objects) catch _ { return }
   expect make(mapped, valid).rebuilt.objects == valid.objects

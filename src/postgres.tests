@@ -25,8 +25,18 @@ with fake_net.Network = test_db.network(),
   test_db.TestDb = test_db.new([])
 
 // Runs the statements in one transaction. They're sent as one block, which can't have its own.
+// This and `select` connect on each call, and the database lasts until the test ends.
 fn run(script: Str) {
-  _ = db.execute(db.unchecked(statements.any_sql("DO $script$ BEGIN\n{script}\nEND $script$")))
+  test_db.connect(connection => with db.Pool = db.new_pool(), db.Db = connection {
+    _ = db.execute(db.unchecked(statements.any_sql("DO $script$ BEGIN\n{script}\nEND $script$")))
+  })
+}
+
+// Returns the one text that the query selects.
+fn select(query: Str) -> Text {
+  test_db.connect(connection => with db.Pool = db.new_pool(), db.Db = connection {
+    db.one<Text>(db.unchecked(statements.any_sql(query))) else panic("there's one row")
+  })
 }
 
 fn inserts(mapped: Mapping, rows: Database) -> Text {
@@ -51,12 +61,12 @@ fn load_text(model: Str, objects: Str) -> Mapping { load(fixtures.of_text(model,
 // Returns the objects that the database holds, in the order of their text.
 fn stored_objects(mapped: Mapping) -> List<Text> {
   members = mapped.tables.map(table => {
-    query = "SELECT coalesce(json_agg(\"$row\"), '[]')::text FROM \"{table.name}\" AS \"$row\""
-    rows = db.one<Text>(db.unchecked(statements.any_sql(query))) else panic("there's one row")
-    "\"{table.name}\": {rows}"
+    rows = "SELECT coalesce(json_agg(\"$row\"), '[]')::text FROM \"{table.name}\" AS \"$row\""
+    "'\"{table.name}\": ' || ({rows})"
   })
 
-  rebuilt = rebuild.from_rows(mapped, rows_json.read(mapped.tables, "\{{members.join(",")}}"))
+  joined = select("SELECT array_to_string(ARRAY[{members.join(", ")}], ',')")
+  rebuilt = rebuild.from_rows(mapped, rows_json.read(mapped.tables, "\{{joined}}"))
   fixtures.lines_of(mapped, rebuilt)
 }
 
@@ -147,12 +157,10 @@ test "the cases have values without a flag in every kind of place" {
 
 test "PostgreSQL creates the tables, accepts the rows and gives the objects back" {
   set_time_limit(120s)
-  test_db.connect(connection => with db.Pool = db.new_pool(), db.Db = connection {
-    for seed in 0..case_count {
-      case = generated.make(seed)
-      expect stored_objects(load(fixtures.of(case))) == case.objects.sorted()
-    }
-  })
+  for seed in 0..case_count {
+    case = generated.make(seed)
+    expect stored_objects(load(fixtures.of(case))) == case.objects.sorted()
+  }
 }
 
 // Returns the kind of constraint that refuses each change, and undoes those that none does.
@@ -171,7 +179,7 @@ fn verdicts(changes: [Text]) -> List<Text> {
     END;
     """)
   run("CREATE TABLE verdicts AS SELECT ''::text AS words;\n{attempts.join("\n")}")
-  words = db.one<Text>(db.unchecked("SELECT words FROM verdicts")) else panic("there's one row")
+  words = select("SELECT words FROM verdicts")
   run("DROP TABLE verdicts;")
   words.split(',').map(word => "{word}").filter(word => not word.is_empty())
 }
@@ -179,22 +187,20 @@ fn verdicts(changes: [Text]) -> List<Text> {
 fn verdict(change: Str) -> Text { verdicts(["{change};"])[0] }
 
 test "the constraints refuse rows that no valid object would have" {
-  test_db.connect(connection => with db.Pool = db.new_pool(), db.Db = connection {
-    _ = load_text(shop_model, shop_objects)
-    expect verdict(`UPDATE party SET address_city = 'York' WHERE id = 2`) == "accepted"
-    expect verdict(`UPDATE party SET address_city = 'York' WHERE id = 3`) == "check"
-    expect verdict(`UPDATE product SET subtype = 'Book' WHERE code = 'V-1'`) == "check"
-    expect verdict(`UPDATE product SET book_code_subtype = NULL`) == "check"
-    expect verdict(`UPDATE product SET book_code = 'V-1' WHERE code = 'V-1'`) == "foreign key"
-    expect verdict(`UPDATE company SET contact_id = 3`) == "foreign key"
-    expect verdict(`INSERT INTO company VALUES (1, 'Company', 1)`) == "foreign key"
-    expect verdict(`INSERT INTO cash VALUES (2, 'Cash', 5)`) == "foreign key"
-    expect verdict(`UPDATE "order" SET payment_id = 2`) == "unique"
-    expect verdict(`INSERT INTO product_tags VALUES ('B-1', 'sql')`) == "unique"
-    expect verdict(`UPDATE order_lines SET position = position - 5`) == "check"
-    expect verdict(`DELETE FROM "order"`) == "accepted"
-    expect verdict(`DELETE FROM party WHERE id = 2`) == "foreign key"
-  })
+  _ = load_text(shop_model, shop_objects)
+  expect verdict(`UPDATE party SET address_city = 'York' WHERE id = 2`) == "accepted"
+  expect verdict(`UPDATE party SET address_city = 'York' WHERE id = 3`) == "check"
+  expect verdict(`UPDATE product SET subtype = 'Book' WHERE code = 'V-1'`) == "check"
+  expect verdict(`UPDATE product SET book_code_subtype = NULL`) == "check"
+  expect verdict(`UPDATE product SET book_code = 'V-1' WHERE code = 'V-1'`) == "foreign key"
+  expect verdict(`UPDATE company SET contact_id = 3`) == "foreign key"
+  expect verdict(`INSERT INTO company VALUES (1, 'Company', 1)`) == "foreign key"
+  expect verdict(`INSERT INTO cash VALUES (2, 'Cash', 5)`) == "foreign key"
+  expect verdict(`UPDATE "order" SET payment_id = 2`) == "unique"
+  expect verdict(`INSERT INTO product_tags VALUES ('B-1', 'sql')`) == "unique"
+  expect verdict(`UPDATE order_lines SET position = position - 5`) == "check"
+  expect verdict(`DELETE FROM "order"`) == "accepted"
+  expect verdict(`DELETE FROM party WHERE id = 2`) == "foreign key"
 }
 
 test "rebuild refuses the numbers and dates that only PostgreSQL has" {
@@ -204,11 +210,9 @@ test "rebuild refuses the numbers and dates that only PostgreSQL has" {
     `UPDATE person SET born = '10000-01-01';`,
     `UPDATE person SET born = '0001-01-01 BC';`,
   )
-  test_db.connect(connection => with db.Pool = db.new_pool(), db.Db = connection {
-    mapped = load_text(shop_model, shop_objects)
-    run(change)
-    expect stored_objects(mapped) fails values.Problem { .. }
-  })
+  mapped = load_text(shop_model, shop_objects)
+  run(change)
+  expect stored_objects(mapped) fails values.Problem { .. }
 }
 
 const parcel_model = `
@@ -231,39 +235,37 @@ const job_cells: List<(Text, Text)> = [
 ]
 
 test "of all the ways to fill a value that has no flag, only the whole ones are accepted" {
-  test_db.connect(connection => with db.Pool = db.new_pool(), db.Db = connection {
-    mapped = mapping.compile(parcel_model)
-    create(mapped)
-    var labels = List<Text>(), copies = List<Database>()
-    for (subtype, has_box) in [("Vehicle", false), ("Van", false), ("Van", true)] {
-      for mask in 0..(1 << job_cells.size) {
-        var letters = "", cells = ""
-        for at, (letter, cell) in job_cells {
-          if ((mask >> at) & 1) == 0 { continue }
-          letters.add(letter)
-          cells.add(", " + cell.replace("FLAG", "{has_box}"))
-        }
-
-        row = "\{\"id\": 2, \"subtype\": \"{subtype}\"{cells}}"
-        rows = `{"vehicle": [{"id": 1, "subtype": "Van"}, ROW]}`.replace("ROW", row)
-        labels.push("{subtype}({letters})")
-        copies.push(rows_json.read(mapped.tables, rows))
+  mapped = mapping.compile(parcel_model)
+  create(mapped)
+  var labels = List<Text>(), copies = List<Database>()
+  for (subtype, has_box) in [("Vehicle", false), ("Van", false), ("Van", true)] {
+    for mask in 0..(1 << job_cells.size) {
+      var letters = "", cells = ""
+      for at, (letter, cell) in job_cells {
+        if ((mask >> at) & 1) == 0 { continue }
+        letters.add(letter)
+        cells.add(", " + cell.replace("FLAG", "{has_box}"))
       }
-    }
 
-    var by_database = List<Text>(), by_rebuild = List<Text>()
-    for at, word in verdicts(copies.map(rows => inserts(mapped, rows))) {
-      if word == "accepted" { by_database.push(labels[at]) }
-      _ = rebuild.from_rows(mapped, copies[at]) catch _ { continue }
-      by_rebuild.push(labels[at])
+      row = "\{\"id\": 2, \"subtype\": \"{subtype}\"{cells}}"
+      rows = `{"vehicle": [{"id": 1, "subtype": "Van"}, ROW]}`.replace("ROW", row)
+      labels.push("{subtype}({letters})")
+      copies.push(rows_json.read(mapped.tables, rows))
     }
+  }
 
-    expect by_database == by_rebuild
-    expect by_rebuild.join(", ")
-      == "Vehicle(), "
-        + "Van(), Van(vtf), Van(nvtf), Van(vtdf), Van(nvtdf), Van(vtsdf), Van(nvtsdf), "
-        + "Van(), Van(vtfb), Van(nvtfb), Van(vtdfb), Van(nvtdfb), Van(vtsdfb), Van(nvtsdfb)"
-  })
+  var by_database = List<Text>(), by_rebuild = List<Text>()
+  for at, word in verdicts(copies.map(rows => inserts(mapped, rows))) {
+    if word == "accepted" { by_database.push(labels[at]) }
+    _ = rebuild.from_rows(mapped, copies[at]) catch _ { continue }
+    by_rebuild.push(labels[at])
+  }
+
+  expect by_database == by_rebuild
+  expect by_rebuild.join(", ")
+    == "Vehicle(), "
+      + "Van(), Van(vtf), Van(nvtf), Van(vtdf), Van(nvtdf), Van(vtsdf), Van(nvtsdf), "
+      + "Van(), Van(vtfb), Van(nvtfb), Van(vtdfb), Van(nvtdfb), Van(vtsdfb), Van(nvtsdfb)"
 }
 
 // Returns the table that owns each list's table.
@@ -332,19 +334,17 @@ fn damage_outcomes(seed: Int) -> Set<Text> {
 
 test "the constraints refuse the same damaged rows as rebuild, but for those that they can't see" {
   set_time_limit(240s)
-  test_db.connect(connection => with db.Pool = db.new_pool(), db.Db = connection {
-    var outcomes = Set<Text>()
-    for seed in 0..case_count { outcomes.add_all(damage_outcomes(seed)) }
+  var outcomes = Set<Text>()
+  for seed in 0..case_count { outcomes.add_all(damage_outcomes(seed)) }
 
-    expect outcomes.keys().sorted() == [
-      "both accept",
-      "both refuse: check",
-      "both refuse: foreign key",
-      "both refuse: not null",
-      "both refuse: unique",
-      "hidden from constraints",
-    ]
-  })
+  expect outcomes.keys().sorted() == [
+    "both accept",
+    "both refuse: check",
+    "both refuse: foreign key",
+    "both refuse: not null",
+    "both refuse: unique",
+    "hidden from constraints",
+  ]
 }
 
 // Returns the table that README.md says to delete from, which it knows by its comment in the SQL.
@@ -409,15 +409,13 @@ fn expect_deletions(mapped: Mapping, objects: [Object], seed: Int, tries: [(List
 
 test "deleting objects deletes all of their rows, unless one that's left refers to them" {
   set_time_limit(120s)
-  test_db.connect(connection => with db.Pool = db.new_pool(), db.Db = connection {
-    for seed in 0..case_count / 2 {
-      case = generated.make(seed, has_inverses: false)  // No constraint covers those.
-      fixture = fixtures.of(case)
-      (mapped, objects) = (load(fixture), fixture.objects.objects)
-      tries = groups_to_delete(mapped, objects).map(group => (group, deletion(mapped, group)))
-      expect_deletions(mapped, objects, seed, tries)
-    }
-  })
+  for seed in 0..case_count / 2 {
+    case = generated.make(seed, has_inverses: false)  // No constraint covers those.
+    fixture = fixtures.of(case)
+    (mapped, objects) = (load(fixture), fixture.objects.objects)
+    tries = groups_to_delete(mapped, objects).map(group => (group, deletion(mapped, group)))
+    expect_deletions(mapped, objects, seed, tries)
+  }
 }
 
 fn referred_entities(shape: Shape) -> List<Size> {
@@ -464,61 +462,55 @@ fn circle_size(model: Model) -> Int {
 
 test "objects that nothing else refers to can be deleted together, a circle's in any order" {
   set_time_limit(120s)
-  test_db.connect(connection => with db.Pool = db.new_pool(), db.Db = connection {
-    var circle_sizes = Set<Int>()
-    for seed in 0..case_count {
-      case = generated.make(seed, has_inverses: false)  // No constraint covers those.
-      fixture = fixtures.of(case)
-      model = fixture.mapped.model
-      if model.families.size == 1 { continue }
-      circle_sizes.add(circle_size(model))
+  var circle_sizes = Set<Int>()
+  for seed in 0..case_count {
+    case = generated.make(seed, has_inverses: false)  // No constraint covers those.
+    fixture = fixtures.of(case)
+    model = fixture.mapped.model
+    if model.families.size == 1 { continue }
+    circle_sizes.add(circle_size(model))
 
-      (mapped, objects) = (load(fixture), fixture.objects.objects)
-      var rng = random.new(seed), tries = List<(List<Object>, Text)>()
-      for family in 0..model.families.size {
-        var families = families_leading_to(model, family).keys()
-        group = objects.filter(object => families.has(model.entities[object.entity].family))
-        rng.shuffle(edit families)
-        for order in [families, families.reversed()] {
-          tries.push((group, deletion_by_family(mapped, group, order)))
-        }
-
-        all_but_one = rng.sample(group, group.size - 1)
-        tries.push((all_but_one, deletion_by_family(mapped, all_but_one, families)))
+    (mapped, objects) = (load(fixture), fixture.objects.objects)
+    var rng = random.new(seed), tries = List<(List<Object>, Text)>()
+    for family in 0..model.families.size {
+      var families = families_leading_to(model, family).keys()
+      group = objects.filter(object => families.has(model.entities[object.entity].family))
+      rng.shuffle(edit families)
+      for order in [families, families.reversed()] {
+        tries.push((group, deletion_by_family(mapped, group, order)))
       }
 
-      expect_deletions(mapped, objects, seed, tries)
+      all_but_one = rng.sample(group, group.size - 1)
+      tries.push((all_but_one, deletion_by_family(mapped, all_but_one, families)))
     }
 
-    expect circle_sizes.has_all(Set.of([1, 2, 3]))
-  })
+    expect_deletions(mapped, objects, seed, tries)
+  }
+
+  expect circle_sizes.has_all(Set.of([1, 2, 3]))
 }
 
 test "the shop's payment is deleted by its key, and only broken by deleting its subtype's row" {
-  test_db.connect(connection => with db.Pool = db.new_pool(), db.Db = connection {
-    mapped = load_text(shop_model, shop_objects)
-    expect verdict(`DELETE FROM payment_keys WHERE id = 2`) == "foreign key"
+  mapped = load_text(shop_model, shop_objects)
+  expect verdict(`DELETE FROM payment_keys WHERE id = 2`) == "foreign key"
 
-    run(`DELETE FROM transfer;`)
-    expect stored_objects(mapped) fails values.Problem {
-      message: `transfer: the row {"id": 2} is missing`,
-    }
+  run(`DELETE FROM transfer;`)
+  expect stored_objects(mapped) fails values.Problem {
+    message: `transfer: the row {"id": 2} is missing`,
+  }
 
-    _ = load_text(shop_model, shop_objects)
-    run(`DELETE FROM "order" WHERE number = 100; DELETE FROM payment_keys WHERE id = 2;`)
-    expect stored_objects(mapped).size == 7
-  })
+  _ = load_text(shop_model, shop_objects)
+  run(`DELETE FROM "order" WHERE number = 100; DELETE FROM payment_keys WHERE id = 2;`)
+  expect stored_objects(mapped).size == 7
 }
 
 test "objects whose lists refer to each other can be deleted together" {
-  test_db.connect(connection => with db.Pool = db.new_pool(), db.Db = connection {
-    _ = load_text(
-      `entity A { key id: int, friends: list<A> }`,
-      `[{"$type": "A", "id": 1, "friends": [2]}, {"$type": "A", "id": 2, "friends": [1]}]`,
-    )
-    expect verdict(`DELETE FROM a WHERE id = 1`) == "foreign key"
-    expect verdict(`DELETE FROM a`) == "accepted"
-  })
+  _ = load_text(
+    `entity A { key id: int, friends: list<A> }`,
+    `[{"$type": "A", "id": 1, "friends": [2]}, {"$type": "A", "id": 2, "friends": [1]}]`,
+  )
+  expect verdict(`DELETE FROM a WHERE id = 1`) == "foreign key"
+  expect verdict(`DELETE FROM a`) == "accepted"
 }
 
 // Expects that deleting from these two tables, in either order, empties the database, and that
@@ -534,13 +526,11 @@ fn expect_deleted_together(mapped: Mapping, first: Str, second: Str) {
 }
 
 test "a team and its members can be deleted together" {
-  test_db.connect(connection => with db.Pool = db.new_pool(), db.Db = connection {
-    mapped = load_text(
-      `entity Team { key id: int, members: list<Player> } entity Player { key id: int, team: Team }`,
-      `[{"$type": "Team", "id": 1, "members": [1]}, {"$type": "Player", "id": 1, "team": 1}]`,
-    )
-    expect_deleted_together(mapped, "team", "player")
-  })
+  mapped = load_text(
+    `entity Team { key id: int, members: list<Player> } entity Player { key id: int, team: Team }`,
+    `[{"$type": "Team", "id": 1, "members": [1]}, {"$type": "Player", "id": 1, "team": 1}]`,
+  )
+  expect_deleted_together(mapped, "team", "player")
 }
 
 test "a company and its account can be deleted together, however it's stored" {
@@ -552,19 +542,15 @@ test "a company and its account can be deleted together, however it's stored" {
     `
   objects =
     `[{"$type": "Company", "id": 1, "account": 1}, {"$type": "Account", "id": 1, "owner": 1}]`
-  test_db.connect(connection => with db.Pool = db.new_pool(), db.Db = connection {
-    expect_deleted_together(load_text(model.replace("STRATEGY", strategy), objects), top, "account")
-  })
+  expect_deleted_together(load_text(model.replace("STRATEGY", strategy), objects), top, "account")
 }
 
 test "a text comes back from PostgreSQL, whichever of its characters the SQL has to escape" {
   codes = List.filled_by(0x2100, at => at + 1) + [0xfeff, 0xffff, 0x1_f600, 0xe_0001, 0x10_ffff]
   text = codes.map(code => "{Char.of(u32(code)) else panic("it's a character")}").join("")
   object = "\{\"$type\": \"A\", \"id\": 1, \"note\": {json.quote(text)}}"
-  test_db.connect(connection => with db.Pool = db.new_pool(), db.Db = connection {
-    stored = stored_objects(load_text(`entity A { key id: int, note: text }`, "[{object}]"))
-    expect stored.size == 1 and json.parse(stored[0]).root().equals(json.parse(object).root())
-  })
+  stored = stored_objects(load_text(`entity A { key id: int, note: text }`, "[{object}]"))
+  expect stored.size == 1 and json.parse(stored[0]).root().equals(json.parse(object).root())
 }
 
 test "the widest table and the deepest list that are allowed can be created" {
@@ -572,9 +558,7 @@ test "the widest table and the deepest list that are allowed can be created" {
   lists = "{"list<".repeat(31)}int{">".repeat(31)}"
   model = "entity A \{ key id: int {fields} deep: {lists} }"
   object = "\{\"$type\": \"A\", \"id\": 1, \"deep\": {"[".repeat(31)}7{"]".repeat(31)}}"
-  test_db.connect(connection => with db.Pool = db.new_pool(), db.Db = connection {
-    expect stored_objects(load_text(model, "[{object}]"))[0].ends_with("7{"]".repeat(31)}}")
-  })
+  expect stored_objects(load_text(model, "[{object}]"))[0].ends_with("7{"]".repeat(31)}}")
 }
 
 test "a value without a flag can be as wide as its table, and nest as deep as any" {
@@ -593,19 +577,15 @@ test "a value without a flag can be as wide as its table, and nest as deep as an
     `{"$type": "A", "id": 1, "v": null}`,
     `{"$type": "A", "id": 2, "v": VALUE}`.replace("VALUE", value),
   ]
-  test_db.connect(connection => with db.Pool = db.new_pool(), db.Db = connection {
-    expect stored_objects(load_text(model, "[{objects.join(",")}]")) == objects
-  })
+  expect stored_objects(load_text(model, "[{objects.join(",")}]")) == objects
 }
 
 test "a key's name isn't cut down to the one that PostgreSQL gives a check" {
   model =
     "value V \{ x: int } entity {"A".repeat(57)} \{ key id: int, unique check_in: int, v: V? }"
-  test_db.connect(connection => with db.Pool = db.new_pool(), db.Db = connection {
-    mapped = mapping.compile(model)
-    create(mapped)
-    expect mapped.tables.size == 1
-  })
+  mapped = mapping.compile(model)
+  create(mapped)
+  expect mapped.tables.size == 1
 }
 
 test "many tables can be created whose names are only told apart by their ends" {
@@ -613,9 +593,7 @@ test "many tables can be created whose names are only told apart by their ends" 
 
   // The lists' tables want names of just 63 bytes, or ones that have to be cut and numbered.
   model = "entity {"A".repeat(each(59, 70))} \{ key id: int {lists} }"
-  test_db.connect(connection => with db.Pool = db.new_pool(), db.Db = connection {
-    mapped = mapping.compile(model)
-    create(mapped)
-    expect mapped.tables.size == 101
-  })
+  mapped = mapping.compile(model)
+  create(mapped)
+  expect mapped.tables.size == 101
 }

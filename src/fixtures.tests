@@ -7,6 +7,9 @@ import ./schema { Database }
 import ./split
 import ./values { Problem }
 
+// The generated cases that are tried on PostgreSQL have the seeds below this.
+pub const case_count = 100
+
 // A model's tables, some valid objects, and the rows that those split into.
 pub data Fixture { mapped: Mapping, objects: Samples, rows: Database }
 

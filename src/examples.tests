@@ -43,3 +43,10 @@ pub const shipping_model = `
     discount: Money?
   }
   `
+
+pub const van_model = `
+  value Slot { note: text?, day: int }
+  value Job { slot: Slot? without flag, fee: int }
+  entity Vehicle stored as single { key id: int }
+  entity Van extends Vehicle { job: Job?, seats: int }
+  `

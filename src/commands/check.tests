@@ -33,6 +33,45 @@ test "check shows the rows, and the objects that came back" with scenarios {
   })
 }
 
+test "check keeps an absent value or list apart from an empty one" with scenarios {
+  with_tool(() => {
+    model = `
+      value Address { city: text? }
+      entity Person { key id: int, address: Address?, phones: list<text>? }
+      `
+    write_file("m", model)
+    objects = `
+      [
+        {"$type": "Person", "id": 3, "address": {"city": "York"}, "phones": ["2", "1", "2"]},
+        {"$type": "Person", "id": 2, "address": {}, "phones": []},
+        {"$type": "Person", "id": 1}
+      ]
+      `
+    stdout = `
+      person: Each Person.
+        id  has_address  address_city  has_phones
+        1   false        null          false
+        2   true         null          true
+        3   true         "York"        true
+
+      person_phones: Each item of Person.phones.
+        person_id  position  value
+        3          0         "2"
+        3          1         "1"
+        3          2         "2"
+
+      Rebuilt from those rows:
+        {"$type": "Person", "id": 1, "address": null, "phones": null}
+        {"$type": "Person", "id": 2, "address": {"city": null}, "phones": []}
+        {"$type": "Person", "id": 3, "address": {"city": "York"}, "phones": ["2", "1", "2"]}
+
+      3 objects became 6 rows in 2 tables, and came back the same.
+
+      `
+    expect run_command("check m -", input: objects) == CommandResult { stdout }
+  })
+}
+
 test "check shows which invisible character a text has" with scenarios {
   with_tool(() => {
     write_file("m", `entity A { key id: text }`)
@@ -148,6 +187,28 @@ test "check refuses samples whose two ends disagree" with scenarios {
       ]
       `
     reason = "Customer 1: web_orders: it lacks Web 11, which refers to it by customer"
+    expect run_command("check m -", input: objects) == failed(1, "standard input: {reason}")
+  })
+}
+
+test "check refuses a reference to an object outside an abstract subtype" with scenarios {
+  with_tool(() => {
+    model = `
+      abstract entity Pet stored as concrete { key id: int }
+      abstract entity Bird extends Pet {}
+      entity Parrot extends Bird {}
+      entity Cat extends Pet { chases: list<Bird> }
+      entity Finch extends Bird {}
+      `
+    write_file("m", model)
+    objects = `
+      [
+        {"$type": "Parrot", "id": 1},
+        {"$type": "Cat", "id": 2, "chases": [1, 3, 2]},
+        {"$type": "Finch", "id": 3}
+      ]
+      `
+    reason = "Cat 2: chases: Cat 2 is no Bird"
     expect run_command("check m -", input: objects) == failed(1, "standard input: {reason}")
   })
 }

@@ -1,6 +1,6 @@
 // Tests `tablemap rebuild`, on a simulated machine.
 import server/scenarios { CommandResult, run_command, write_file }
-import /src/examples { orders_model, orders_rows, shipping_model, shop_rows }
+import /src/examples { orders_model, orders_rows, shipping_model, shop_rows, van_model }
 import /src/main { failed, with_tool }
 
 test "rebuild prints objects that split into the same rows" with scenarios {
@@ -35,6 +35,38 @@ test "rebuild prints each inverse field in its declared place" with scenarios {
 
       `
     expect run_command("rebuild m -", input: orders_rows) == CommandResult { stdout }
+  })
+}
+
+test "rebuild puts inherited inverse fields in their places too" with scenarios {
+  with_tool(() => {
+    model = `
+      entity Pet stored as single {
+        fans: set<Parrot> inverse of idol
+        mate_of: Pet? inverse of mate
+        key id: int
+        unique mate: Pet?
+      }
+      abstract entity Bird extends Pet { rivals: set<Parrot> inverse of rival, span: int }
+      entity Parrot extends Bird { idol: Pet, rival: Bird?, copied_by: set<Parrot> inverse of idol }
+      `
+    write_file("m", model)
+    rows = `
+      {"pet": [
+        {"id": 3, "subtype": "Parrot", "span": 30, "idol_id": 2, "rival_id": 2, "rival_id_subtype": "Parrot"},
+        {"id": 1, "subtype": "Pet", "mate_id": 3},
+        {"id": 2, "subtype": "Parrot", "span": 20, "idol_id": 1}
+      ]}
+      `
+    stdout = `
+      [
+        {"$type": "Pet", "fans": [2], "mate_of": null, "id": 1, "mate": 3},
+        {"$type": "Parrot", "fans": [3], "mate_of": null, "id": 2, "mate": null, "rivals": [3], "span": 20, "idol": 1, "rival": null, "copied_by": [3]},
+        {"$type": "Parrot", "fans": [], "mate_of": 1, "id": 3, "mate": null, "rivals": [], "span": 30, "idol": 2, "rival": 2, "copied_by": []}
+      ]
+
+      `
+    expect run_command("rebuild m -", input: rows) == CommandResult { stdout }
   })
 }
 
@@ -110,6 +142,28 @@ test "rebuild refuses rows that leave out a table" with scenarios {
     write_file("m", till_model)
     expect run_command("rebuild m -", input: "\{{payment_tables}, \"transfer_refs\": []}")
       == left_out("till")
+  })
+}
+
+test "rebuild refuses a row that lacks a cell of its subtype" with scenarios {
+  with_tool(() => {
+    write_file("m", van_model)
+    rows = `
+      {"vehicle": [{"id": 1, "subtype": "Vehicle"}, {"id": 2, "subtype": "Van", "has_job": false}]}
+      `
+    reason = `vehicle: the row {"id": 2} has a null where seats needs a value`
+    expect run_command("rebuild m -", input: rows) == failed(1, "standard input: {reason}")
+  })
+}
+
+test "rebuild refuses a cell under a flag that's false" with scenarios {
+  with_tool(() => {
+    write_file("m", van_model)
+    rows = `
+      {"vehicle": [{"id": 2, "subtype": "Van", "has_job": false, "job_fee": 5, "seats": 3}]}
+      `
+    reason = `vehicle: the row {"id": 2} should have null in job_fee`
+    expect run_command("rebuild m -", input: rows) == failed(1, "standard input: {reason}")
   })
 }
 

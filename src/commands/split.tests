@@ -137,3 +137,19 @@ test "an invalid object is refused, and no rows are printed" with scenarios {
       == failed(1, "standard input: [0].amount: is needed")
   })
 }
+
+test "a field that's left out of a value in a list is refused by its path" with scenarios {
+  with_tool(() => {
+    model = `
+      value Money { amount: int, currency: text }
+      value Line { note: text?, price: Money }
+      entity Order { key id: int, lines: list<Line> }
+      `
+    write_file("m", model)
+    objects = `
+      [{"$type": "Order", "id": 1, "lines": [{"price": {"currency": "EUR", "amount": 4}}, {"price": {"amount": 5}}]}]
+      `
+    reason = "[0].lines[1].price.currency: is needed"
+    expect run_command("split m -", input: objects) == failed(1, "standard input: {reason}")
+  })
+}

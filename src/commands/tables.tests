@@ -1,11 +1,98 @@
 // Tests `tablemap tables`, on a simulated machine.
 import server/scenarios { CommandResult, run_command, write_file }
-import /src/examples { orders_model, shop_sql }
+import /src/examples { orders_model, shop_sql, van_model }
 import /src/main { failed, with_tool }
 
 test "tables prints the example's SQL" with scenarios {
   with_tool(() => {
     expect run_command("tables shop.model") == CommandResult { stdout: shop_sql }
+  })
+}
+
+test "a key waits for the commit on a cycle of tables or a circle of families" with scenarios {
+  with_tool(() => {
+    model = `
+      entity Team { key id: int, members: list<Player> }
+      entity Player { key id: int, team: Team }
+      entity Fan { key id: int, team: Team?, seat: Seat? }
+      entity Seat { key id: int, holder: Fan }
+      `
+    write_file("m", model)
+    stdout = `
+      -- Each Team.
+      CREATE TABLE "team" (
+        "id" BIGINT NOT NULL,  -- Team.id
+        CONSTRAINT "team_pkey" PRIMARY KEY ("id")
+      );
+
+      -- Each Player.
+      CREATE TABLE "player" (
+        "id" BIGINT NOT NULL,  -- Player.id
+        "team_id" BIGINT NOT NULL,  -- Player.team
+        CONSTRAINT "player_pkey" PRIMARY KEY ("id"),
+        FOREIGN KEY ("team_id") REFERENCES "team" ("id") DEFERRABLE INITIALLY DEFERRED
+      );
+
+      -- Each Fan.
+      CREATE TABLE "fan" (
+        "id" BIGINT NOT NULL,  -- Fan.id
+        "team_id" BIGINT,  -- Fan.team
+        "seat_id" BIGINT,  -- Fan.seat
+        CONSTRAINT "fan_pkey" PRIMARY KEY ("id"),
+        FOREIGN KEY ("team_id") REFERENCES "team" ("id")
+      );
+
+      -- Each Seat.
+      CREATE TABLE "seat" (
+        "id" BIGINT NOT NULL,  -- Seat.id
+        "holder_id" BIGINT NOT NULL,  -- Seat.holder
+        CONSTRAINT "seat_pkey" PRIMARY KEY ("id")
+      );
+
+      -- Each item of Team.members.
+      CREATE TABLE "team_members" (
+        "team_id" BIGINT NOT NULL,  -- its owner
+        "position" BIGINT NOT NULL,  -- its place in the list, from 0
+        "player_id" BIGINT NOT NULL,  -- Team.members[]
+        CONSTRAINT "team_members_pkey" PRIMARY KEY ("team_id", "position"),
+        CHECK ("position" >= 0),
+        FOREIGN KEY ("team_id") REFERENCES "team" ("id") ON DELETE CASCADE,
+        FOREIGN KEY ("player_id") REFERENCES "player" ("id") DEFERRABLE INITIALLY DEFERRED
+      );
+
+      -- These tables refer to each other, so their keys are added last.
+      ALTER TABLE "fan" ADD FOREIGN KEY ("seat_id") REFERENCES "seat" ("id") DEFERRABLE INITIALLY DEFERRED;
+      ALTER TABLE "seat" ADD FOREIGN KEY ("holder_id") REFERENCES "fan" ("id") DEFERRABLE INITIALLY DEFERRED;
+
+      `
+    expect run_command("tables m") == CommandResult { stdout }
+  })
+}
+
+test "tables checks that a subtype's row has the cells that its values need" with scenarios {
+  with_tool(() => {
+    write_file("m", van_model)
+    stdout = `
+      -- Each Vehicle, whatever its subtype.
+      CREATE TABLE "vehicle" (
+        "id" BIGINT NOT NULL,  -- Vehicle.id
+        "subtype" TEXT NOT NULL,  -- the object's type
+        "has_job" BOOLEAN,  -- whether Van.job is there
+        "job_slot_note" TEXT,  -- Van.job.slot.note
+        "job_slot_day" BIGINT,  -- Van.job.slot.day
+        "job_fee" BIGINT,  -- Van.job.fee
+        "seats" BIGINT,  -- Van.seats
+        CONSTRAINT "vehicle_pkey" PRIMARY KEY ("id"),
+        CHECK ("subtype" IN ('Vehicle', 'Van')),
+        CHECK (("has_job" IS NOT NULL) = ("subtype" IN ('Van'))),
+        CHECK (("job_slot_note" IS NULL AND "job_slot_day" IS NULL) OR ("job_slot_day" IS NOT NULL)),
+        CHECK ("job_slot_day" IS NULL OR "has_job" IS TRUE),
+        CHECK (("job_fee" IS NOT NULL) = ("has_job" IS TRUE)),
+        CHECK (("seats" IS NOT NULL) = ("subtype" IN ('Van')))
+      );
+
+      `
+    expect run_command("tables m") == CommandResult { stdout }
   })
 }
 

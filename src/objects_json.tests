@@ -55,6 +55,14 @@ test "an object has just its type's fields" {
   expect reread(`3`) == "[0]: must be an object"
 }
 
+test "a required field of any type is needed, and is missed in its turn" {
+  kind = each("int", "bool", "text", "date", "decimal(4, 2)", "A", "W", "list<int>", "set<int>")
+  source = "value W \{} value V \{ x: {kind}, y: int } entity A \{ key id: int, v: V?, x: {kind} }"
+  expect reread(`{"$type": "A", "id": 1}`, source) == "[0].x: is needed"
+  expect reread(`{"$type": "A", "id": 1, "v": {"y": true}}`, source) == "[0].v.x: is needed"
+  expect reread(`{"$type": "A", "id": true}`, source) == "[0].id: must be a whole number"
+}
+
 test "keys, references and unique fields are checked across the objects" {
   with_dog = `{"$type": "Cat", "id": 1, "chip": 5}, {"$type": "Dog", `
   expect reread(with_dog + `"id": 1}`) == "Dog 1: another Cat has this key"

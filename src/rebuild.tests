@@ -70,6 +70,37 @@ test "a subtype's value needs its fields, in a table that other types share" {
   }
 }
 
+// Returns why these vehicles are refused, with these rows in the table of their stops.
+fn fleet_refusal(vehicles: [Str], stops: Str = "") -> Text {
+  model = `
+    value Job { fee: int }
+    entity Vehicle stored as single { key id: int, name: text, job: Job?, stops: list<int> }
+    entity Van extends Vehicle { seats: int }
+    `
+  rows_refusal(model, "\{\"vehicle\": [{vehicles.join(", ")}], \"vehicle_stops\": [{stops}]}")
+}
+
+test "a table's rows are checked one by one, for their values, their other cells and their keys" {
+  whole = `{"id": 1, "subtype": "Vehicle", "name": "", "has_job": false}`
+  nameless = whole.replace(`"name": "", `, "")
+  expect fleet_refusal([nameless.replace("false", "true")])
+    == `vehicle: the row {"id": 1} has a null where job_fee needs a value`
+  expect fleet_refusal([whole, nameless, whole]) == `vehicle: the row {"id": 1} has no name`
+  expect fleet_refusal([whole, whole, nameless]) == `vehicle: the row {"id": 1} is there twice`
+  expect fleet_refusal([whole], `{"vehicle_id": 1, "position": 0, "value": 7}, {"vehicle_id": 1}`)
+    == `vehicle_stops: the row {"vehicle_id": 1, "position": null} has no position`
+}
+
+test "a subtype's missing cell is reported in its object's turn, after every table is checked" {
+  seatless = `{"id": 1, "subtype": "Van", "name": "", "has_job": false}`
+  unknown = `{"id": 2, "subtype": "Bus", "name": "", "has_job": false}`
+  expect fleet_refusal([seatless, unknown])
+    == `vehicle: the row {"id": 1} has a null where seats needs a value`
+  expect fleet_refusal([unknown, seatless]) == `vehicle: the row {"id": 2} has an unknown subtype`
+  expect fleet_refusal([seatless], `{"vehicle_id": 1, "position": 0}`)
+    == `vehicle_stops: the row {"vehicle_id": 1, "position": 0} has no value`
+}
+
 // Returns why a sale is refused whose one line has these cells, and whose cut has these codes.
 fn line_refusal(cells: Str, codes: Str = "") -> Text {
   model = `

@@ -2,6 +2,7 @@ import random
 import ./examples { shop_model, shop_rows }
 import ./fixtures { Fixture, refusal_of }
 import ./generated
+import ./values { Problem }
 
 // Returns why these rows are refused, or else "accepted".
 fn rows_refusal(model: Str, rows: Str) -> Text {

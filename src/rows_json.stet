@@ -43,6 +43,11 @@ pub fn write(tables: [Table], rows: Database) -> Text {
   documents.block("\{", members, "}") + "\n"
 }
 
+// Names the row by its table and its key.
+pub fn problem(table: Table, row: [Scalar?], reason: Str) -> Problem {
+  Problem { message: "{table.name}: the row {write_row(table, row[..table.key_size])} {reason}" }
+}
+
 // `cells` may be just the start of a row.
 pub fn write_row(table: Table, cells: [Scalar?]) -> Text {
   documents.object_line(

@@ -18,9 +18,16 @@ pub fn parse<T: Owned>(source: [u8], read: fn(json.Node) -> T fails json.Error |
   }
 }
 
-pub fn problem(node: json.Node, reason: Str) -> Problem {
-  problem_at(node.error("is wrong").path, reason)
+pub fn problem(node: json.Node, reason: Str) -> Problem { problem_at(path_of(node), reason) }
+
+// The problem with an object that leaves out a member which it has to have.
+pub fn missing_member(object: json.Node, name: Str) -> Problem {
+  var path = path_of(object)
+  json.add_path_step(edit path, name)
+  problem_at(path, "is needed")
 }
+
+fn path_of(node: json.Node) -> Text { node.error("is wrong").path }
 
 fn problem_at(path: Str, reason: Str) -> Problem {
   Problem { message: if path.is_empty() { reason } else { "{path}: {reason}" } }
@@ -29,9 +36,10 @@ fn problem_at(path: Str, reason: Str) -> Problem {
 // The names that an object's members may have, each with its position.
 pub type MemberNames { positions: Map<Str, Size> }
 
-pub fn MemberNames.new(names: [Str]) -> MemberNames {
+pub fn MemberNames.new(names: [Str], more_names: [Str] = []) -> MemberNames {
   var positions = Map<Str, Size>()
   for at, name in names { positions[name] = at }
+  for at, name in more_names { positions[name] = names.size + at }
 
   MemberNames { positions }
 }
@@ -40,6 +48,8 @@ pub fn MemberNames.new(names: [Str]) -> MemberNames {
 // with only these names, and none of them twice. Use this and not `json.Node.at`, which searches
 // the whole object for each name.
 pub fn members(node: json.Node, names: MemberNames) -> List<json.Node?> {
+  from node
+
   var found: List<json.Node?> = List.filled(names.positions.size, none)
   for member in node.entries() {
     if names.positions.get(member.name) is some(at) and found[at] is none {
@@ -51,6 +61,16 @@ pub fn members(node: json.Node, names: MemberNames) -> List<json.Node?> {
   }
 
   found
+}
+
+// Use this and not `List.filled_by` for a row's cells or an object's fields. That lets its list
+// grow as it's filled, and the spare room in every one takes a third more memory if they're wide.
+pub inline fn exact_list<T, E>(size: Size, item_at: fn(Int) -> T fails E) -> List<T> {
+  var items = List<T>()
+  items.reserve_exact(size)
+  for at in 0..size { items.push(item_at(at)) }
+
+  items
 }
 
 // Only accepts what a column of this type stores exactly.

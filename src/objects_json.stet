@@ -1,7 +1,9 @@
 // Reads and writes sample objects, as a JSON array in which each object names its "$type".
+// Here an entity or an embedded value has fields, a JSON object has members, and a list or a set
+// has items.
 import json
 import ./documents { MemberNames, problem }
-import ./model { Cardinality, Inverse, Model }
+import ./model { Cardinality, Field, Inverse, Model }
 import ./samples { GivenInverse, Object, Samples }
 import ./values { Leaf, Primitive, Scalar, Shape, Value }
 
@@ -29,28 +31,50 @@ fn read_object(model: Model, node: json.Node, edit given: List<GivenInverse>) ->
   name = type_node.text()
   entity = model.entities.find_where(entity => entity.name == name)
     else fail problem(type_node, "there's no entity {json.quote(name)}")
-  if model.entities[entity].is_abstract { fail problem(type_node, "{name} is abstract") }
+  declared = model.entities[entity]
+  if declared.is_abstract { fail problem(type_node, "{name} is abstract") }
 
-  fields = model.entities[entity].fields
-  inverse_names = model.entities[entity].inverses.map(at => model.inverses[at].name.text[..])
-  names = MemberNames(fields.map(field => field.name[..]) + inverse_names + [type_member])
-  members = documents.members(node, names)
-  var object = Object { entity, fields: List.filled(fields.size, Value.absent) }
-  for at, field in fields {
-    object.fields[at] = read_field(model, field.shape, members[at], node, field.name)
-  }
-
-  given.append(read_inverses(model, object, members[fields.size..]))
+  inverse_names = declared.inverses.map(at => model.inverses[at].name.text[..])
+  (fields, members) = read_fields(model, declared.fields, node, inverse_names + [type_member])
+  object = Object { entity, fields }
+  given.append(read_inverses(model, object, members[declared.fields.size..]))
   object
 }
 
-// `member` is what `owner` has under this name.
-fn read_field(model: Model, shape: Shape, member: json.Node?, owner: json.Node, name: Str) -> Value
-    fails json.Error | values.Problem {
-  if member is none and shape is :optional(_, _) { return :absent }
+// What's read in the same way for an entity's stored field and for an embedded value's.
+trait Readable {
+  field_name(self) -> Str
+  field_shape(self) -> read Shape
+}
 
-  // Reading a required one that's left out fails, and says where it's needed.
-  read_value(model, shape, member else owner.at(name))
+Field is Readable {
+  fn field_name(self) -> Str { @name }
+  fn field_shape(self) -> read Shape { @shape }
+}
+
+values.Member is Readable {
+  fn field_name(self) -> Str { @name }
+  fn field_shape(self) -> read Shape { @shape }
+}
+
+// Reads a JSON object, which may also have members with `other_names`. Returns the fields' values,
+// and the member for each of the fields and then for each of those names.
+fn read_fields<F: Readable>(
+  model: Model,
+  fields: [F],
+  node: json.Node,
+  other_names: [Str] = [],
+) -> (List<Value>, List<json.Node?>) fails json.Error | values.Problem {
+  names = MemberNames(fields.map(field => field.field_name()), other_names)
+  members = documents.members(node, names)
+  found = documents.exact_list(fields.size, at => {
+    shape = fields[at].field_shape()
+    if members[at] is some(member) { return read_value(model, shape, member) }
+    if shape is not :optional(_, _) { fail documents.missing_member(node, fields[at].field_name()) }
+    Value.absent
+  })
+
+  (found, members)
 }
 
 // An inverse field that's left out says nothing, but a null one says that there's nobody.
@@ -95,15 +119,7 @@ fn read_value(model: Model, shape: Shape, node: json.Node) -> Value
   match shape {
     :leaf(leaf) => :scalar(documents.read_scalar(node, model.stored_type(leaf)))
     :optional(inner, _) => if node.has_value() { read_value(model, inner, node) } else { :absent }
-    :embedded(members) => {
-      given = documents.members(node, MemberNames(members.map(member => member.name[..])))
-      var fields = List.filled(members.size, Value.absent)
-      for at, member in members {
-        fields[at] = read_field(model, member.shape, given[at], node, member.name)
-      }
-
-      :embedded(fields)
-    }
+    :embedded(fields) => :embedded(read_fields(model, fields, node).0)
     :collection(:list, item) => :items(node.items().map(each => read_value(model, item, each)))
     :collection(:set, item) => {
       :leaf(leaf) = item else panic("a set holds leaves")
@@ -114,14 +130,14 @@ fn read_value(model: Model, shape: Shape, node: json.Node) -> Value
 
 // A set is kept sorted, so that equal sets are equal values.
 fn read_set(node: json.Node, kind: Primitive) -> List<Scalar> {
-  var members = Set<Scalar>()
+  var seen = Set<Scalar>()
   for item in node.items() {
     scalar = documents.read_scalar(item, kind)
-    if members.has(scalar) { fail problem(item, "{scalar.json()} is already in this set") }
-    members.add(scalar)
+    if seen.has(scalar) { fail problem(item, "{scalar.json()} is already in this set") }
+    seen.add(scalar)
   }
 
-  members.keys().sorted_by(scalar => scalar.sort_key())
+  seen.keys().sorted_by(scalar => scalar.sort_key())
 }
 
 pub fn write(model: Model, all: Samples) -> Text {
@@ -165,11 +181,8 @@ fn write_value(shape: Shape, value: Value) -> Text {
     (_, :absent) => "null"
     (_, :scalar(scalar)) => scalar.json()
     (:optional(inner, _), _) => write_value(inner, value)
-    (:embedded(members), :embedded(fields)) => documents.object_line(
-      List.filled_by(
-        members.size,
-        at => (members[at].name, write_value(members[at].shape, fields[at])),
-      )
+    (:embedded(fields), :embedded(held)) => documents.object_line(
+      List.filled_by(fields.size, at => (fields[at].name, write_value(fields[at].shape, held[at])))
     )
     (:collection(_, item_shape), :items(items)) =>
       "[{items.map(item => write_value(item_shape, item)).join(", ")}]"

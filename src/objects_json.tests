@@ -63,6 +63,16 @@ test "a required field of any type is needed, and is missed in its turn" {
   expect reread(`{"$type": "A", "id": true}`, source) == "[0].id: must be a whole number"
 }
 
+test "a missing field has the path that a null one would, however long or deep that is" {
+  (name, depth) = each(("x", 0), ("x".repeat(300), 1), ("x", 31))
+  kind = "{"list<".repeat(depth)}V{">".repeat(depth)}"
+  source = "value V \{ {name}: int } entity A \{ key id: int, v: {kind} }"
+  object = "\{\"$type\": \"A\", \"id\": 1, \"v\": {"[".repeat(depth)}VALUE{"]".repeat(depth)}}"
+  if_null = reread(object.replace("VALUE", "\{\"{name}\": null}"), source)
+  expect if_null.ends_with(": is needed")
+    and reread(object.replace("VALUE", "\{}"), source) == if_null
+}
+
 test "keys, references and unique fields are checked across the objects" {
   with_dog = `{"$type": "Cat", "id": 1, "chip": 5}, {"$type": "Dog", `
   expect reread(with_dog + `"id": 1}`) == "Dog 1: another Cat has this key"

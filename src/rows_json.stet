@@ -2,7 +2,7 @@
 import json
 import ./documents { MemberNames }
 import ./schema { Database, Row, Table }
-import ./values { Problem, Scalar }
+import ./values { Primitive, Problem, Scalar }
 
 // Every table has to be given. One that's null has no rows, and a column that's left out is null.
 pub fn read(tables: [Table], source: [u8]) -> Database {
@@ -22,16 +22,15 @@ fn left_out(table: Table) -> Problem {
 fn read_table(table: Table, node: json.Node) -> List<Row> {
   if not node.has_value() { return [] }
   names = MemberNames(table.columns.map(column => column.name[..]))
-  node.items().map(item => {
-    var row: Row = List.filled(table.columns.size, none)
-    for at, member in documents.members(item, names) {
-      if member is some(cell) and cell.has_value() {
-        row[at] = documents.read_scalar(cell, table.columns[at].kind)
-      }
-    }
-
-    row
+  node.items().map(row => {
+    cells = documents.members(row, names)
+    documents.exact_list(cells.size, at => read_cell(cells[at], table.columns[at].kind))
   })
+}
+
+fn read_cell(member: json.Node?, kind: Primitive) -> Scalar? {
+  cell = try member
+  if cell.has_value() { documents.read_scalar(cell, kind) } else { none }
 }
 
 pub fn write(tables: [Table], rows: Database) -> Text {

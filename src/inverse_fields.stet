@@ -9,8 +9,6 @@ pub type Cardinality = many | at_most_one | exactly_one
 pub data Inverse {
   name: Name,
   declared_by: Size,
-  // Its position among all of an entity's fields, stored or not.
-  place: Size,
   source: Size,
   cardinality: Cardinality,
   path_names: List<Text>,
@@ -24,7 +22,6 @@ fn new_inverse(
   field: syntax.Field,
   path_names: [Text],
   declared_by: Size,
-  place: Size,
   scope: Scope,
 ) -> Inverse {
   if field.role is not :plain {
@@ -44,7 +41,7 @@ fn new_inverse(
 
   source = scope.entities.get(type_name)
     else fail field_mistake(field.name, "there's no entity `{type_name}`")
-  Inverse { name: field.name, declared_by, place, source, cardinality, path_names }
+  Inverse { name: field.name, declared_by, source, cardinality, path_names }
 }
 
 fn Model.resolve_path(self, inverse: Inverse) -> List<Size> {

@@ -12,6 +12,9 @@ const max_value_depth = 100
 // `offset` is where the model's text declares it.
 pub data Field { name: Text, shape: Shape, is_unique: Bool, declared_by: Size, offset: Size }
 
+// One of an entity's fields, by its position in the entity's `fields` or in the model's `inverses`.
+pub type FieldId = stored(Size) | inverse(Size)
+
 pub data Entity {
   name: Text,
   family: Size,
@@ -21,6 +24,8 @@ pub data Entity {
   fields: List<Field>,
   // The inverse fields, in the same order, by their positions in the model's list.
   inverses: List<Size>,
+  // Both kinds together, in the order that they're declared in.
+  field_order: List<FieldId>,
   // This entity and those below it, without the abstract ones. It's ascending, and never empty.
   concrete_types: List<Size> = [],
 }
@@ -253,6 +258,12 @@ fn Model.add_entity(edit self, declared: syntax.Entity, edit scope: Scope) {
   parent: Size? = if declared.parent is some(name) { scope.entities.get(name.text) } else { none }
   var fields: List<Field> = if parent is some(above) { @entities[above].fields } else { [] }
   var inverses: List<Size> = if parent is some(above) { @entities[above].inverses } else { [] }
+  var field_order: List<FieldId> = if parent is some(above) {
+    @entities[above].field_order
+  } else {
+    []
+  }
+
   inherited = Set.of(fields.map(field => field.name) + inverses.map(at => @inverses[at].name.text))
   check_distinct(declared.fields.map(field => field.name))
   for field in declared.fields {
@@ -261,10 +272,11 @@ fn Model.add_entity(edit self, declared: syntax.Entity, edit scope: Scope) {
     }
 
     if field.inverse_of is some(path) {
-      place = fields.size + inverses.size
+      field_order.push(:inverse(@inverses.size))
       inverses.push(@inverses.size)
-      @inverses.push(new_inverse(field, path, id, place, scope))
+      @inverses.push(new_inverse(field, path, id, scope))
     } else {
+      field_order.push(:stored(fields.size))
       fields.push(resolve_field(field, id, edit scope))
     }
   }
@@ -277,9 +289,17 @@ fn Model.add_entity(edit self, declared: syntax.Entity, edit scope: Scope) {
     @families.size - 1
   }
 
-  is_abstract = declared.is_abstract
-  @entities.push(Entity { name: declared.name.text, family, parent, is_abstract, fields, inverses })
-  var ancestor: Size? = if is_abstract { none } else { id }
+  @entities.push(Entity {
+    name: declared.name.text,
+    family,
+    parent,
+    is_abstract: declared.is_abstract,
+    fields,
+    inverses,
+    field_order,
+  })
+
+  var ancestor: Size? = if declared.is_abstract { none } else { id }
   while ancestor is some(above) {
     @entities[above].concrete_types.push(id)
     ancestor = @entities[above].parent

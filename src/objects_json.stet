@@ -151,16 +151,17 @@ pub fn write_lines(model: Model, all: Samples) -> List<Text> {
 fn write_object(model: Model, all: Samples, object: Object) -> Text {
   entity = model.entities[object.entity]
   var members: List<(Text, Text)> = [(type_member, json.quote(entity.name))]
-  var stored = 0
-  for place in 0..entity.fields.size + entity.inverses.size {
-    if entity.inverses.get(place - stored) is some(at) and model.inverses[at].place == place {
-      inverse = model.inverses[at]
-      value = write_inverse(inverse.cardinality, all.inverse_keys(at, object.key(model)))
-      members.push((inverse.name.text, value))
-    } else {
-      field = entity.fields[stored]
-      members.push((field.name, write_value(field.shape, object.fields[stored])))
-      stored += 1
+  for id in entity.field_order {
+    match id {
+      :stored(at) => {
+        field = entity.fields[at]
+        members.push((field.name, write_value(field.shape, object.fields[at])))
+      }
+      :inverse(at) => {
+        inverse = model.inverses[at]
+        keys = all.inverse_keys(at, object.key(model))
+        members.push((inverse.name.text, write_inverse(inverse.cardinality, keys)))
+      }
     }
   }
 

@@ -2,6 +2,7 @@
 import ./flat
 import ./mapping { Home, Mapping }
 import ./model { Inverse }
+import ./order
 import ./schema { Index, Table }
 import ./values { Shape }
 
@@ -9,7 +10,7 @@ import ./values { Shape }
 pub fn of(mapped: Mapping) -> List<Index> {
   wanted = Set.of(mapped.model.inverses.flat_map(inverse => wanted_by(mapped, inverse)))
   var indexes = List<Index>()
-  for table in schema.creation_plan(mapped.tables).order {
+  for table in order.creation_plan(mapped.tables).order {
     for column in 0..mapped.tables[table].columns.size {
       index = Index { table, column }
       if wanted.has(index) and not leads_a_key(mapped.tables[table], column) { indexes.push(index) }

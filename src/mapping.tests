@@ -8,7 +8,7 @@ fn outline(source: Str) -> List<Text> {
   })
 }
 
-fn definitions(source: Str) -> Text { sql.definitions(compile(source).tables) }
+fn definitions(source: Str) -> Text { sql.definitions(compile(source).tables, []) }
 
 test "an embedded value's fields become columns, behind a flag if it's optional" {
   source =

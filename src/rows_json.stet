@@ -1,6 +1,7 @@
 // Reads and writes rows, as a JSON object, which has an array of rows for each table.
 import json
 import ./documents { MemberNames }
+import ./order
 import ./schema { Database, Row, Table }
 import ./values { Primitive, Problem, Scalar }
 
@@ -34,7 +35,7 @@ fn read_cell(member: json.Node?, kind: Primitive) -> Scalar? {
 }
 
 pub fn write(tables: [Table], rows: Database) -> Text {
-  members = schema.creation_plan(tables).order.map(at => {
+  members = order.creation_plan(tables).order.map(at => {
     lines = rows[at].map(row => write_row(tables[at], row))
     "{json.quote(tables[at].name)}: {documents.block("[", lines, "]", indent: "  ")}"
   })

@@ -1,6 +1,4 @@
 // Flat tables, their keys and their constraints. Tables and columns are named by their positions.
-import graph
-import ./order
 import ./values { Primitive, Scalar }
 
 // `origin` says what the column holds, in the model's words.
@@ -51,29 +49,3 @@ pub fn is_less(cell: Scalar?, other: Scalar?) -> Bool {
 }
 
 pub fn Table.primary_key(self) -> List<Size> { List.filled_by(@key_size, column => column) }
-
-// Returns the table at the top of the family whose objects this one's rows are parts of.
-fn top_of(tables: [Table], table: Int) -> Int {
-  var top = table
-  while tables[top].foreign_keys.first_where(key => key.is_owner) is some(owner) {
-    top = owner.target
-  }
-
-  top
-}
-
-// Returns a number for each table. Two have the same one if they're of one family, or of families
-// that refer to each other in a circle.
-pub fn circles(tables: [Table]) -> List<u32> {
-  // A part leads to its top by its keys already. This lets the top lead back.
-  var links = targets(tables)
-  for table in 0..tables.size { links[top_of(tables, table)].push(table) }
-
-  graph.Graph.of_lists(links).strongly_connected_components().labels
-}
-
-pub fn creation_plan(tables: [Table]) -> order.Plan { order.plan(targets(tables)) }
-
-fn targets(tables: [Table]) -> List<List<Int>> {
-  tables.map(table => table.foreign_keys.map(key => Int(key.target)))
-}

@@ -1,25 +1,23 @@
 // Writes tables and their rows as PostgreSQL statements.
 import ./names
-import ./order { Timing }
+import ./order
 import ./schema { Check, Column, Condition, Database, ForeignKey, Index, Table }
 import ./values { Primitive, Scalar }
 
-pub fn definitions(tables: [Table], indexes: [Index] = []) -> Text {
-  plan = schema.creation_plan(tables)
-  circles = schema.circles(tables)
+pub fn definitions(tables: [Table], indexes: [Index]) -> Text {
+  schedule = order.schedule(tables)
 
   // A key's index shares its name with the tables. If PostgreSQL chose it, it could take the name
   // of a table that's still to come.
   var taken = names.for_keys(tables.map(table => table.name))
 
   var statements = List<Text>(), late_keys = List<Text>()
-  for at in plan.order {
+  for at in schedule.plan.order {
     table = tables[at]
     var constraints = own_constraints(table, edit taken)
     for key in table.foreign_keys {
-      timing = plan.timing(at, key.target)
-      clause = foreign_key(table, key, tables[key.target], is_deferred(circles, at, key, timing))
-      match timing {
+      clause = foreign_key(table, key, tables[key.target], schedule.is_deferred(at, key))
+      match schedule.plan.timing(at, key.target) {
         :with_table | :to_itself => constraints.push(clause)
         :afterwards => late_keys.push("ALTER TABLE {quoted(table.name)} ADD {clause};\n")
       }
@@ -43,11 +41,12 @@ pub fn definitions(tables: [Table], indexes: [Index] = []) -> Text {
   statements.join("\n")
 }
 
-// The rows go in the order that their tables were created, in one transaction, at whose end the
-// keys on cycles are checked.
+// The rows go in the order that their tables were created, which suits every key that's checked at
+// once. They're in one transaction, since the keys that order.stet defers wait for its end: those
+// on a cycle of tables, and references within a family or a circle of families.
 pub fn inserts(tables: [Table], rows: Database) -> Text {
   var text = "BEGIN;\n"
-  for at in schema.creation_plan(tables).order {
+  for at in order.creation_plan(tables).order {
     if rows[at].is_empty() { continue }
     table = tables[at]
     columns = table.columns.map(column => quoted(column.name)).join(", ")
@@ -127,15 +126,6 @@ fn expression(table: Table, condition: Condition) -> Text {
     :is_true(column) => "{column_name(table, column)} IS TRUE"
     :is_filled(column) => "{column_name(table, column)} IS NOT NULL"
   }
-}
-
-// Returns whether a table's key has to wait for the end of the transaction to be checked.
-fn is_deferred(circles: [u32], table: Int, key: ForeignKey, timing: Timing) -> Bool {
-  // Rows on a cycle can't be inserted in any order that suits every key.
-  if timing is not :with_table { return true }
-
-  // In one family, or in a circle of them, a deletion may reach a row's target before the row.
-  not key.is_owner and circles[table] == circles[key.target]
 }
 
 fn foreign_key(table: Table, key: ForeignKey, target: Table, defers: Bool) -> Text {

@@ -18,7 +18,7 @@ fn table_to(name: Str, targets: [Size]) -> Table {
 }
 
 test "tables that refer to each other get their keys after both exist" {
-  expect definitions([table_to("a", [1, 2]), table_to("b", [0]), table_to("c", [2])]) == `
+  expect definitions([table_to("a", [1, 2]), table_to("b", [0]), table_to("c", [2])], []) == `
     -- A table.
     CREATE TABLE "c" (
       "id" BIGINT NOT NULL,  -- its key
@@ -75,7 +75,7 @@ test "a reference waits for the commit just if its target's family leads back to
   }
 
   var waiting = List<Text>(), table = ""
-  for line in definitions(tables).lines() {
+  for line in definitions(tables, []).lines() {
     parts = line.split('"').list()
     if line.contains(" TABLE ") { table = parts[1] }
     if line.contains("DEFERRED") and not line.contains("CASCADE") {
@@ -87,7 +87,8 @@ test "a reference waits for the commit just if its target's family leads back to
 }
 
 test "an index doesn't take a later table's name" {
-  expect definitions([table_to("a", []), table_to("a_pkey", [])]).contains(`CONSTRAINT "a_pkey_2"`)
+  expect definitions([table_to("a", []), table_to("a_pkey", [])], [])
+    .contains(`CONSTRAINT "a_pkey_2"`)
 }
 
 expect text_literal("O'Neil é") == "'O''Neil é'"

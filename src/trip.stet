@@ -2,6 +2,7 @@
 import unicode
 import ./mapping { Mapping }
 import ./objects_json
+import ./order
 import ./rebuild
 import ./rows_json
 import ./samples { Samples }
@@ -31,7 +32,7 @@ pub fn make(mapped: Mapping, objects: Samples) -> Trip {
 
 pub fn Trip.report(self, mapped: Mapping) -> Text {
   var text = ""
-  for at in schema.creation_plan(mapped.tables).order {
+  for at in order.creation_plan(mapped.tables).order {
     text.add(show_table(mapped.tables[at], @rows[at]) + "\n")
   }
 

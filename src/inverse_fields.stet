@@ -1,23 +1,6 @@
 // Checks a model's inverse fields, and resolves their paths.
 part of model
 
-// How many objects an inverse field holds. Its type is `set<T>`, `T?` or `T`.
-pub type Cardinality = many | at_most_one | exactly_one
-
-// A field that isn't stored. It holds the objects of `source` and its subtypes that refer to its
-// owner along a path.
-pub data Inverse {
-  name: Name,
-  declared_by: Size,
-  source: Size,
-  cardinality: Cardinality,
-  path_names: List<Text>,
-  // The position of one of the source's stored fields, and then of a member in each embedded value.
-  path: List<Size> = [],
-}
-
-pub fn Inverse.path_text(self) -> Text { @path_names.join(".") }
-
 fn new_inverse(
   field: syntax.Field,
   path_names: [Text],
@@ -25,22 +8,22 @@ fn new_inverse(
   scope: Scope,
 ) -> Inverse {
   if field.role is not :plain {
-    fail field_mistake(field.name, "an inverse can't be `{field.role.name}`")
+    fail field.name.field_mistake("an inverse can't be `{field.role.name}`")
   }
 
   if field.is_without_flag {
-    fail field_mistake(field.name, "an inverse can't be `without flag`")
+    fail field.name.field_mistake("an inverse can't be `without flag`")
   }
 
   (cardinality, type_name) = match field.field_type {
     :collection(:set, :named(name)) => (Cardinality.many, name.text)
     :optional(:named(name)) => (Cardinality.at_most_one, name.text)
     :named(name) => (Cardinality.exactly_one, name.text)
-    else => fail field_mistake(field.name, "an inverse's type is set<T>, T? or T, for an entity T")
+    else => fail field.name.field_mistake("an inverse's type is set<T>, T? or T, for an entity T")
   }
 
   source = scope.entities.get(type_name)
-    else fail field_mistake(field.name, "there's no entity `{type_name}`")
+    else fail field.name.field_mistake("there's no entity `{type_name}`")
   Inverse { name: field.name, declared_by, source, cardinality, path_names }
 }
 
@@ -50,10 +33,10 @@ fn Model.resolve_path(self, inverse: Inverse) -> List<Size> {
   var path: List<Size> = [start], end = innermost(field.shape), passed = field.name
   for name in inverse.path_names[1..] {
     if end is :leaf(:reference(_)) {
-      fail field_mistake(inverse.name, "a path can't go on through the reference `{passed}`")
+      fail inverse.name.field_mistake("a path can't go on through the reference `{passed}`")
     }
 
-    missing = field_mistake(inverse.name, "`{passed}` has no field `{name}`")
+    missing = inverse.name.field_mistake("`{passed}` has no field `{name}`")
     :embedded(members) = end else fail missing
     at = members.find_where(member => member.name == name) else fail missing
     path.push(at)
@@ -63,11 +46,11 @@ fn Model.resolve_path(self, inverse: Inverse) -> List<Size> {
 
   if not (end is :leaf(:reference(target)) and @is_a(inverse.declared_by, target)) {
     owner = @entities[inverse.declared_by].name
-    fail field_mistake(inverse.name, "`{passed}` isn't a reference to {owner} or a supertype of it")
+    fail inverse.name.field_mistake("`{passed}` isn't a reference to {owner} or a supertype of it")
   }
 
   if inverse.cardinality is not :many and not field.is_unique {
-    fail field_mistake(inverse.name, "`{passed}` isn't unique, so its inverse has to be a set")
+    fail inverse.name.field_mistake("`{passed}` isn't unique, so its inverse has to be a set")
   }
 
   path
@@ -78,11 +61,11 @@ fn Model.path_start(self, inverse: Inverse) -> Size {
   source = @entities[inverse.source]
   name = inverse.path_names[0]
   if source.inverses.any(at => @inverses[at].name.text == name) {
-    fail field_mistake(inverse.name, "`{name}` is itself an inverse")
+    fail inverse.name.field_mistake("`{name}` is itself an inverse")
   }
 
   source.fields.find_where(field => field.name == name)
-    else fail field_mistake(inverse.name, "{source.name} has no field `{name}`")
+    else fail inverse.name.field_mistake("{source.name} has no field `{name}`")
 }
 
 // Returns the leaf or the embedded value that's inside any lists, sets and optionals.

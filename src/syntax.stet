@@ -1,4 +1,4 @@
-// Reads the text of a model into declarations. Names aren't looked up here: model.stet does that.
+// Reads the text of a model into declarations. Names aren't looked up here: scope.stet does that.
 import scan
 
 // Something wrong with a model, at a byte offset in its text.
@@ -48,6 +48,17 @@ pub data Declarations { entities: List<Entity> = [], value_types: List<ValueType
 const name_bytes = ascii_set_where(c => c is 'a'..='z' | 'A'..='Z' | '0'..='9' | '_')
 
 pub fn Name.mistake(self, message: Str) -> Mistake { Mistake { offset: @offset, message } }
+
+// The same for a field, whose name then begins the message.
+pub fn Name.field_mistake(self, reason: Str) -> Mistake { @mistake("{@text}: {reason}") }
+
+pub fn check_distinct(names: [Name]) {
+  var seen = Set<Text>()
+  for name in names {
+    if seen.has(name.text) { fail name.mistake("`{name.text}` is declared twice") }
+    seen.add(name.text)
+  }
+}
 
 pub fn parse(source: Str) -> Declarations {
   var input = scan.new(source, scan.Comments { line: "//" }), found = Declarations {}

@@ -97,9 +97,15 @@ fn Model.add_entity(edit self, declared: syntax.Entity, edit scope: Scope) {
 
   var ancestor: Size? = if declared.is_abstract { none } else { id }
   while ancestor is some(above) {
-    @entities[above].concrete_types.push(id)
+    @entities[above].add_concrete_type(id)
     ancestor = @entities[above].parent
   }
+}
+
+fn Entity.add_concrete_type(edit self, id: Size) {
+  require @concrete_types.is_empty() or @concrete_types[@concrete_types.size - 1] < id
+
+  @concrete_types.push(id)
 }
 
 fn resolve_field(field: syntax.Field, entity: Size, edit scope: Scope) -> Field {

@@ -1,4 +1,5 @@
 import ./generated
+import ./model { Model }
 import ./sql
 
 fn indexed(source: Str) -> Text {
@@ -66,6 +67,12 @@ test "an index's name is cut ahead of its suffix, and numbered if it's taken" {
   ]
 }
 
+// Goes by the parents, and not by the lists of concrete types that the indexes are chosen from.
+fn is_a(model: Model, entity: Size, ancestor: Size) -> Bool {
+  entity == ancestor
+    or (model.entities[entity].parent is some(parent) and is_a(model, parent, ancestor))
+}
+
 // Goes by the comment beside the column, and by the types that its table holds.
 fn holds_path(mapped: Mapping, index: Index, inverse: Inverse) -> Bool {
   (entity, path) = mapped.tables[index.table].columns[index.column].origin.cut('.')
@@ -73,8 +80,8 @@ fn holds_path(mapped: Mapping, index: Index, inverse: Inverse) -> Bool {
   while table >= mapped.layout.tables.size { table = mapped.tables[table].foreign_keys[0].target }
   declarer = mapped.model.entities.find_where(other => other.name == entity) else return false
   path?.replace("[]", "") == inverse.path_text()
-    and mapped.model.is_a(inverse.source, declarer)
-    and mapped.layout.tables[table].holds.any(held => mapped.model.is_a(held, inverse.source))
+    and is_a(mapped.model, inverse.source, declarer)
+    and mapped.layout.tables[table].holds.any(held => is_a(mapped.model, held, inverse.source))
 }
 
 test "a column is indexed just if it holds an inverse's path, and leads no key" (seed: Int) {

@@ -56,6 +56,15 @@ fn Model.resolve_path(self, inverse: Inverse) -> List<Size> {
   path
 }
 
+// Returns whether `entity` is `ancestor` or one of its subtypes. This is only for declarations,
+// where `entity` may be abstract. It walks up through every parent, which is too slow to do for
+// objects, so ask `Entity.includes` about those.
+fn Model.is_a(self, entity: Size, ancestor: Size) -> Bool {
+  var current = entity
+  while current != ancestor { current = @entities[current].parent else return false }
+  true
+}
+
 // Returns the position of the stored field that the path begins with.
 fn Model.path_start(self, inverse: Inverse) -> Size {
   source = @entities[inverse.source]

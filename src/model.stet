@@ -11,23 +11,27 @@ pub data Field { name: Text, shape: Shape, is_unique: Bool, declared_by: Size, o
 // One of an entity's fields, by its position in the entity's `fields` or in the model's `inverses`.
 pub type FieldId = stored(Size) | inverse(Size)
 
-pub data Entity {
-  name: Text,
-  family: Size,
-  parent: Size?,
-  is_abstract: Bool,
+pub type Entity {
+  pub readonly name: Text,
+  pub readonly family: Size,
+  pub readonly parent: Size?,
+  pub readonly is_abstract: Bool,
   // The stored fields. Inherited ones come first, so each has the same position in every subtype.
-  fields: List<Field>,
+  pub readonly fields: List<Field>,
   // The inverse fields, in the same order, by their positions in the model's list.
-  inverses: List<Size>,
+  pub readonly inverses: List<Size>,
   // Both kinds together, in the order that they're declared in.
-  field_order: List<FieldId>,
-  // This entity and those below it, without the abstract ones. It's ascending, and never empty.
-  concrete_types: List<Size> = [],
+  pub readonly field_order: List<FieldId>,
+  // This entity and those below it, without the abstract ones. It's never empty.
+  pub readonly concrete_types: List<Size> = [],
 }
+  claim @concrete_types.is_sorted()
 
-// Returns whether this is one of the entity's concrete types, however far below it.
+// Returns whether an object of this type is of the entity's kind, however far below it the type is.
+// It's a binary search, so it's quick enough to ask for each reference of each object.
 pub fn Entity.includes(self, concrete_type: Size) -> Bool {
+  claim result == @concrete_types.has(concrete_type)
+
   at = @concrete_types.partition_point(other => other < concrete_type)
   @concrete_types.get(at) == concrete_type
 }
@@ -82,13 +86,6 @@ pub fn Model.has_subtypes(self, entity: Size) -> Bool {
 
 pub fn Model.names_of(self, entities: [Size]) -> List<Text> {
   entities.map(entity => @entities[entity].name)
-}
-
-// Returns whether `entity` is `ancestor` or one of its subtypes.
-pub fn Model.is_a(self, entity: Size, ancestor: Size) -> Bool {
-  var current = entity
-  while current != ancestor { current = @entities[current].parent else return false }
-  true
 }
 
 // Proofs use these lookups, which have an answer for any number.

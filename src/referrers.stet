@@ -9,12 +9,12 @@ pub type Referrers { by_owner: Map<Scalar, Set<Scalar>> = Map() }
 pub fn find(model: Model, inverse: Inverse, objects: [Object]) -> Referrers {
   claim result.agree_with(model, inverse, objects)
 
-  sources = Set.of(model.entities[inverse.source].concrete_types)
+  source = model.entities[inverse.source]
   var found = Referrers {}
   for at, object in objects {
     invariant found.agree_with(model, inverse, objects[..at])
 
-    if sources.has(object.entity) {
+    if source.includes(object.entity) {
       found.add(object.key(model), targets(object.fields[inverse.path[0]], inverse.path[1..]))
     }
   }

@@ -1,21 +1,93 @@
 # tablemap
 
-Lowers a model of entities, subtypes and relationships to PostgreSQL tables, and shows that sample
-objects survive the trip to rows and back.
+tablemap works out the PostgreSQL tables for an application's objects. You describe the objects in a
+small model, with their subtypes, embedded values, lists and relationships, and it prints the SQL
+that creates the tables. It can also turn sample objects into rows and back, so that you can see how
+they'd be stored before you adopt the design. It never connects to a database.
 
-Build it with `stet release -o out/tablemap`. That runs the tests, which need PostgreSQL installed.
-The program itself never connects to a database.
+## A first example
 
-    out/tablemap tables examples/shop.model                           # the SQL, in creation order
-    out/tablemap check examples/shop.model examples/shop.json         # the trip there and back
-    out/tablemap split examples/shop.model examples/shop.json         # the objects' rows, as JSON
-    out/tablemap split examples/shop.model examples/shop.json --sql   # or as INSERT statements
-    out/tablemap rebuild examples/shop.model examples/shop.rows.json  # the rows' objects
+Build the program with `stet build -o out/tablemap`, and run these commands from the project's top.
 
-Objects or rows can be `-`, for standard input. The exit code is 1 if the model, the objects or the
-rows are refused, 2 for a wrong command line or a file that can't be read, 3 if output was lost, and
-4 if `check` finds that valid objects didn't come back, which would be a bug in tablemap. A
-closed pipe, as with `| head`, ends it quietly with 141.
+In this model, a person may have an address, and has a list of phone numbers.
+
+```console
+$ cat examples/people.model
+value Address { city: text? }
+entity Person { key id: int, address: Address?, phones: list<text> }
+```
+
+`tables` prints the SQL, in an order that runs from top to bottom. The address becomes columns of
+`person`, and the list gets a table of its own.
+
+```console
+$ out/tablemap tables examples/people.model
+-- Each Person.
+CREATE TABLE "person" (
+  "id" BIGINT NOT NULL,  -- Person.id
+  "has_address" BOOLEAN NOT NULL,  -- whether Person.address is there
+  "address_city" TEXT,  -- Person.address.city
+  CONSTRAINT "person_pkey" PRIMARY KEY ("id"),
+  CHECK ("address_city" IS NULL OR "has_address" IS TRUE)
+);
+
+-- Each item of Person.phones.
+CREATE TABLE "person_phones" (
+  "person_id" BIGINT NOT NULL,  -- its owner
+  "position" BIGINT NOT NULL,  -- its place in the list, from 0
+  "value" TEXT NOT NULL,  -- Person.phones[]
+  CONSTRAINT "person_phones_pkey" PRIMARY KEY ("person_id", "position"),
+  CHECK ("position" >= 0),
+  FOREIGN KEY ("person_id") REFERENCES "person" ("id") ON DELETE CASCADE
+);
+```
+
+`check` splits sample objects into rows, rebuilds them from those rows alone, and shows both.
+
+```console
+$ cat examples/people.json
+[{"$type": "Person", "id": 1, "address": {"city": "York"}, "phones": ["555-2", "555-1"]},
+ {"$type": "Person", "id": 2, "address": {}, "phones": []},
+ {"$type": "Person", "id": 3, "phones": []}]
+$ out/tablemap check examples/people.model examples/people.json
+person: Each Person.
+  id  has_address  address_city
+  1   true         "York"
+  2   true         null
+  3   false        null
+
+person_phones: Each item of Person.phones.
+  person_id  position  value
+  1          0         "555-2"
+  1          1         "555-1"
+
+Rebuilt from those rows:
+  {"$type": "Person", "id": 1, "address": {"city": "York"}, "phones": ["555-2", "555-1"]}
+  {"$type": "Person", "id": 2, "address": {"city": null}, "phones": []}
+  {"$type": "Person", "id": 3, "address": null, "phones": []}
+
+3 objects became 5 rows in 2 tables, and came back the same.
+```
+
+The phone numbers kept their order. Person 2 has an empty address and person 3 has none, and
+`has_address` keeps the two apart. examples/shop.model is a larger model, with subtypes and
+relationships.
+
+## Commands
+
+| Command | It prints |
+|-|-|
+| `tablemap tables MODEL` | The SQL that creates the tables. |
+| `tablemap check MODEL OBJECTS` | The objects' rows, and the objects that came back from them. |
+| `tablemap split MODEL OBJECTS` | The objects' rows as JSON, or with `--sql` as INSERT statements. |
+| `tablemap rebuild MODEL ROWS` | The objects that the rows hold. |
+
+OBJECTS or ROWS can be `-`, for standard input, so you can pipe `split` into `rebuild`.
+
+The exit code is 1 if the model, the objects or the rows are refused, 2 for a wrong command line or
+a file that can't be read, and 3 if output was lost. It's 4 if `check` finds that valid objects
+didn't come back, which would be a bug in tablemap. A closed pipe, as with `| head`, ends it quietly
+with 141.
 
 ## Models
 

@@ -1,0 +1,2 @@
+value Address { city: text? }
+entity Person { key id: int, address: Address?, phones: list<text> }

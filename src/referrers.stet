@@ -10,11 +10,21 @@ pub fn find(model: Model, inverse: Inverse, objects: [Object]) -> Referrers {
   claim result.agree_with(model, inverse, objects)
 
   source = model.entities[inverse.source]
+
+  // Every inverse goes through every object, so each type is only asked about once.
+  var is_source: List<Bool?> = List.filled(model.entities.size, none)
   var found = Referrers {}
   for at, object in objects {
     invariant found.agree_with(model, inverse, objects[..at])
+    invariant every entity, answer in is_source {
+      answer is none or answer == source.concrete_types.has(entity)
+    }
 
-    if source.includes(object.entity) {
+    if is_source[object.entity] is none {
+      is_source[object.entity] = source.includes(object.entity)
+    }
+
+    if is_source[object.entity] == true {
       found.add(object.key(model), targets(object.fields[inverse.path[0]], inverse.path[1..]))
     }
   }

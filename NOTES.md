@@ -31,6 +31,8 @@
   model's lines can end in LF, CR LF or CR.
 - An `int` has 64 bits, a decimal has at most 18 digits, a date is in the years 1 to 9999, and a
   text can't have a NUL. A decimal comes back with all of its places, as in 24.50.
+- A number can't be in quotes, unless it's an int whose size is 2^53 or more, or a decimal of 16 or
+  more significant digits. Its value is kept exactly.
 - A stored list or set that isn't optional has to be given, even if it's empty. An inverse set
   that's given can't have an item twice, as a stored one can't.
 - Objects are printed in order of family and key, and a set's items in ascending order.
@@ -47,10 +49,6 @@
 - In a `concrete` family, a `unique` field that several types share is stored in the table of keys.
 - Keys on a cycle of tables, and references within one family or one circle of families, are checked
   when the transaction commits. Any other is checked at the end of each statement.
-- The constraints can't see a gap in a list's positions, a missing subtype row, or list rows under
-  an absent value or an owner of the wrong subtype. Nor do they refuse a decimal that's NaN, a date
-  outside the years 1 to 9999, or an object with nobody for an inverse field of plain type `T`.
-  `rebuild` refuses all of those.
 - `rebuild` refuses a half-filled value by the table that holds its row, that row's key, and a
   column that it lacks. If its flag is false it lacks nothing, and is refused by a cell that it has.
 - Only the first mistake is reported, and nothing else is printed.

@@ -188,20 +188,6 @@ Rows are a JSON object with an array for each table, in any order, as PostgreSQL
 them. See examples/shop.rows.json. `rebuild` refuses rows that leave out one of the model's tables,
 so write an empty one as `[]` or `null`. A column that's left out is null.
 
-A file of objects or rows has to be under 1 GiB, so 1,073,741,823 bytes at most, and so does
-standard input. That goes for rows that `split` wrote too. They have every column of their table, so
-in a `single` family with many subtypes, a few megabytes of objects can make more than `rebuild`
-reads. Leaving out null columns makes a file smaller, but they still take time and memory.
-
-PostgreSQL has limits on bytes, and `check` doesn't see them. A sample that's over one is accepted,
-and its INSERT then fails:
-- A key, a `unique` text or a set's item can take about 2,700 bytes, which is the most for an entry
-  in an index. An item's bytes include its owner's key.
-- A row can take about 8 KB, which 1,100 ints or 460 texts of 20 letters are over. A long text is
-  moved out of its row, and can take 1 GB.
-
-The sizes of an entry and a row are counted after compression, so a longer text may still fit.
-
 ## Deleting objects
 
 Delete an object's row from the table that has a row for every object of its family, whatever the
@@ -230,22 +216,50 @@ Within a family, or among families that refer to each other in a circle, any ord
 - From a list's or a set's table, it only removes items. If that leaves a gap in a list's positions,
   `rebuild` refuses the rows.
 
-## What's proved, and what isn't
+## Limits
 
-The proofs and the checks are about models, objects and rows in memory. Reading a model's text,
-reading and writing JSON, and writing SQL are only tested, and so are the columns' types and the
-tables' constraints. A proof says nothing about a run that panics.
+A file of objects or rows has to be under 1 GiB, so 1,073,741,823 bytes at most, and so does
+standard input. That goes for rows that `split` wrote too. They have every column of their table, so
+in a `single` family with many subtypes, a few megabytes of objects can make more than `rebuild`
+reads. Leaving out null columns makes a file smaller, but they still take time and memory.
 
-**Proved,** for every model.
-- If `rebuild` accepts the rows that `split` made, in any order, it returns the very objects that
-  were split. None is lost or added, each has the same subtype, values and list order, and an absent
-  embedded value never trades places with an empty one (src/round_trip.stet). This uses the first
-  five checks below. That `rebuild` does accept those rows is only tested.
-- `split` gives an object a row in each of its tables, with its key, its subtype and its cells. A
-  list gets a row for each item, numbered from 0 (src/storage.stet). These parts are only tested:
-  - which tables a strategy gives an object, and the subtype that's stored beside a reference
-  - that no row is made twice, and no list's row is made without an owner
-  - that the cells of an absent value, or of another subtype, are null
+PostgreSQL has limits on bytes, and `check` doesn't see them. A sample that's over one is accepted,
+and its INSERT then fails:
+- A key, a `unique` text or a set's item can take about 2,700 bytes, which is the most for an entry
+  in an index. An item's bytes include its owner's key.
+- A row can take about 8 KB, which 1,100 ints or 460 texts of 20 letters are over. A long text is
+  moved out of its row, and can take 1 GB.
+
+The sizes of an entry and a row are counted after compression, so a longer text may still fit.
+
+`split --sql` inserts all of the rows in one transaction. With rows in thousands of tables, that can
+fail until PostgreSQL's `max_locks_per_transaction` is raised.
+
+The constraints can't see every mistake. The database accepts a gap in a list's positions, a missing
+subtype row, and a list's rows under an absent value or an owner of the wrong subtype. It also
+accepts a decimal that's NaN, a date outside the years 1 to 9999, and an object with nobody for an
+inverse field of plain type `T`. `rebuild` refuses all of those.
+
+NOTES.md has the limits on the size of a model, and on numbers, dates, texts and names.
+
+## What's proved, and what's only tested
+
+The heart of the trip is proved: if `rebuild` accepts the rows that `split` made, in any order, it
+returns the very objects that were split. None is lost or added, each has the same subtype, values
+and list order, and an absent embedded value never trades places with an empty one
+(src/round_trip.stet). That `rebuild` does accept those rows is only tested.
+
+The proofs hold for every model, but they're about models, objects and rows in memory. Reading a
+model's text, reading and writing JSON, and writing SQL are only tested, and so are the columns'
+types and the tables' constraints. A proof says nothing about a run that panics.
+
+### What else is proved
+
+- `split` gives an object a row in each of its tables, with its key, its subtype and its cells, and
+  gives a list a row for each item, numbered from 0 (src/storage.stet). Which tables a strategy
+  gives an object is only tested, and so is the subtype that's stored beside a reference. It's also
+  only tested that no row is made twice, that no list's row lacks an owner, and that the cells of an
+  absent value or of another subtype are null.
 - `split` never stores a value `without flag` as only nulls if it's there. Nor does it fill one of
   that value's cells and leave a null in one of its own required plain fields or references
   (src/flat.stet). Refusing a model where such a value could be all nulls is only tested.
@@ -261,8 +275,11 @@ tables' constraints. A proof says nothing about a run that panics.
   one of those names. The names of keys and indexes, and avoiding PostgreSQL's own names, are only
   tested.
 
-**Checked on every run.** The run stops if one of these doesn't hold. Each check is proved to be
-enough for its rule.
+### What's checked on every run
+
+The program checks these rules as it runs, and stops if one doesn't hold. Each check is proved to be
+enough for its rule, and the proof of the trip rests on the first five.
+
 - Each stored field of each concrete entity is in one of its tables, no two entities have the same
   name, and a table that several types share has a subtype column.
 - A set's items are in ascending order when they're stored.
@@ -276,28 +293,28 @@ enough for its rule.
   to. Two tables that refer to each other both get those keys afterwards. Finding which tables each
   one refers to is only tested.
 
-**Tested**
-- The whole trip, on generated models. They have every strategy, keys of every type, name and
-  position, decimals of 1 to 18 digits, every kind of `unique` field, lists of up to 300 items, and
-  names that collide. A script takes 50,000 objects, and a list as long, through the built program.
-- That those models' inverse fields hold what a slow search of the objects' JSON finds, that they
-  change no table, constraint or row, and that just the right columns are indexed. A script takes
-  a customer with 50,000 orders, and 50,000 with one each, through the built program.
-- That `without flag`, in those models, takes away only flags, and changes no other cell. With every
-  mix of nulls in one nested value, PostgreSQL and `rebuild` accept just the whole ones.
-- On a real PostgreSQL, with 100 of those models: that the SQL runs, that it accepts the rows, and
-  that the objects come back from it. With a row or a cell damaged, the constraints refuse just what
-  `rebuild` does, but for the mistakes that NOTES.md says they can't see. With 50 of them, deleting
-  an object or a whole family deletes all of its rows, and is refused just if an object that's left
-  refers to it. The same holds for several families together, with those on a circle in a random
-  order and its reverse. Each deletion is from the table that "Deleting objects" names. The damage
-  and the deletions are tried without the inverse fields.
-- That generated objects with one planted mistake are refused for it: a value that doesn't fit, a
-  missing or extra field, a reference to nothing or to the wrong type, a repeated key, unique
-  value or set item, or an inverse field with an object too many or too few.
-- That invalid models and damaged rows are refused, and so are rows that leave out any one table.
-- That when `rebuild` refuses a row for lacking a value, it names the table, the row's key and the
-  column. Each column after the key is tried, in 200 of those models.
-- That `check` shows every text exactly, in a report that one long text doesn't blow up.
-- That rows and objects of about 1,600 columns take no more than three times as long as narrow ones
-  with as many cells, in `split`, `rebuild` and `check` (test/wide.sh).
+### What's only tested
+
+Most tests use generated models and objects, which have every strategy, every kind of key and
+`unique` field, decimals of 1 to 18 digits, lists of up to 300 items, and names that collide. The
+tests take them through the whole trip. They compare each inverse field with a slow search of the
+objects, and check that it changes no table or row and has just the right columns indexed. They also
+check that `without flag` takes away only flags, and that `check` shows every text exactly.
+
+Other tests give the program invalid models, objects with one planted mistake, and rows that leave
+out a table, and expect each to be refused. Damaged rows have to be refused too, unless they're now
+those of other valid objects. If a row lacks a value, the message has to name the table, the row's
+key and the column.
+
+The tests in src/postgres run on a real PostgreSQL. With 100 generated models, they check that the
+SQL runs, that the database accepts the rows, and that the objects come back from it. With a row or
+a cell damaged, the constraints have to refuse just what `rebuild` does, but for what they can't
+see. Deleting as described above has to remove all of the objects' rows, and be refused just if an
+object that's left refers to them. The damage and the deletions are tried without inverse fields.
+
+The scripts in test/ run the built program on the first example, on 50,000 objects, on a list as
+long, and on a customer with as many orders. One checks that rows and objects of about 1,600 columns
+take no more than three times as long as narrow ones with as many cells.
+
+Run the proofs with `stet prove`, and the tests with `stet test --scripts`, which needs PostgreSQL
+installed. `stet release -o out/tablemap` proves and tests the program before it builds it.

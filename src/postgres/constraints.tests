@@ -112,7 +112,7 @@ fn note_owners(table: Size, homes: [Home], edit owners: Map<Int, Int>) {
   }
 }
 
-// Returns whether `rebuild`'s refusal is for one of the mistakes that NOTES.md says no constraint
+// Returns whether `rebuild`'s refusal is for one of the mistakes that README.md says no constraint
 // can see: a missing subtype row, a gap in a list, or items in a list that their owner doesn't
 // have.
 fn is_hidden_from_constraints(mapped: Mapping, rows: Database, refusal: Str) -> Bool {

@@ -30,6 +30,8 @@ pub proof fn objects_come_back(mapped: Mapping, objects: Samples, rows: Database
       storage.order_is_ignored(mapped, objects.objects, made, rows)
       if rebuild.from_rows(mapped, rows) returns rebuilt {
         loses_no_object(mapped, rows, objects.objects, rebuilt.objects)
+
+        // The same holds the other way round, so none is added.
         loses_no_object(mapped, rows, rebuilt.objects, objects.objects)
       }
     }
